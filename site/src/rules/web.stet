@@ -1,0 +1,33 @@
+// A food web: who takes what, and who scares whom.
+import json { Json }
+import ./cast { Food, Visitor }
+
+// The animals eat what they take, and the sweeper sweeps it up.
+pub type Link = takes(Visitor, Food) | scares(Visitor, Visitor)
+pub Link is Json
+
+// Only a visitor who is already in a cage can scare another away from it.
+pub fn Link.is_possible(self) -> Bool {
+  match self {
+    :takes(_, _) => true
+    :scares(bully, victim) => bully.comes_before(victim)
+  }
+}
+
+pub fn Link.involves(self, visitor: Visitor) -> Bool {
+  match self {
+    :takes(taker, _) => taker == visitor
+    :scares(bully, victim) => bully == visitor or victim == visitor
+  }
+}
+
+pub data Web { links: List<Link> = [] }
+pub Web is Json
+
+pub fn Web.has(self, link: Link) -> Bool { @links.has(link) }
+
+pub fn Web.without(self, link: Link) -> Web {
+  claim every other: Link { result.has(other) == (@has(other) and other != link) }
+
+  Web { links: @links.filter(other => other != link) }
+}
