@@ -23,3 +23,11 @@ pub table Food | label: Str {
 }
 
 pub Food is Json
+
+// Every way to choose some of the items. The choice at position n has the items whose bits are set
+// in n.
+pub fn subsets<T: Copy>(items: [T]) -> List<List<T>> {
+  var chosen: List<List<T>> = [[]]
+  for item in items { chosen.append(chosen.map(others => others + [item])) }
+  chosen
+}

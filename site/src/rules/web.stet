@@ -31,3 +31,22 @@ pub fn Web.without(self, link: Link) -> Web {
 
   Web { links: @links.filter(other => other != link) }
 }
+
+pub fn Web.plus(self, link: Link) -> Web {
+  claim every other: Link { result.has(other) == (@has(other) or other == link) }
+
+  Web { links: if @has(link) { @links } else { @links + [link] } }
+}
+
+pub fn Web.takes_nothing(self, visitor: Visitor) -> Bool {
+  not Food.all.any(food => @has(:takes(visitor, food)))
+}
+
+pub const possible_diets: List<Link> =
+  Visitor.all.flat_map(visitor => Food.all.map(food => Link.takes(visitor, food)))
+
+pub const possible_scares: List<Link> = Visitor.all
+  .flat_map(bully => Visitor.all.map(victim => Link.scares(bully, victim)))
+  .filter(link => link.is_possible())
+
+pub const possible_links: List<Link> = possible_diets + possible_scares

@@ -1,0 +1,49 @@
+// Which links an experiment can show, and the webs that have no others.
+import ./cage { Cage, PileSize, max_pile }
+import ./cast { Food, Visitor, subsets }
+import ./night { left_over }
+import ./web { Link, Web }
+
+// A cage, and the pile in it to watch.
+pub data Trial { cage: Cage, food: Food }
+
+// No other experiment shows more than these do, since piles don't affect each other, and the
+// largest pile has a helping for everyone. Those with the fewest open doors come first.
+const trials: List<Trial> = subsets(Visitor.all)
+  .sorted_by(doors => doors.size)
+  .flat_map(doors => Food.all.map(food => trial_of(doors, food)))
+
+fn trial_of(open_to: [Visitor], food: Food) -> Trial {
+  var piles: [PileSize; 4] = [0; 4]
+  piles[Int(food)] = max_pile
+  Trial { cage: Cage { open_to, piles }, food }
+}
+
+pub fn Trial.count(self, web: Web) -> Size { left_over(web, @cage, @food) }
+
+// The simplest experiment whose count at dawn depends on which of two webs is the true one.
+pub fn tell_apart(web: Web, other: Web) -> Trial? {
+  claim if result is some(trial) { trial.count(web) != trial.count(other) }
+
+  trials.first_where(trial => trial.count(web) != trial.count(other))
+}
+
+// A web that's fair to hide: without any one of its links, some cage that the player could set up
+// would have a different count at dawn.
+pub type FairWeb { pub readonly web: Web }
+  claim every link in @web.links {
+    any trial: Trial { trial.count(@web) != trial.count(@web.without(link)) }
+  }
+
+// Drops the links that no experiment would miss. They go one at a time, since two links can each
+// cover for the other.
+pub fn FairWeb.new(draft: Web) -> FairWeb {
+  claim every link in result.web.links { draft.has(link) }
+
+  var web = draft
+  loop {
+    idle = web.links.first_where(link => tell_apart(web, web.without(link)) is none)
+      else return FairWeb { web }
+    web = web.without(idle)
+  }
+}
