@@ -20,3 +20,24 @@ pub fn Cage.new(open_to: [Visitor]) -> Cage { Cage { open_to, piles: [6, 6, 6, 6
 pub fn Cage.admits(self, visitor: Visitor) -> Bool { @open_to.has(visitor) }
 
 pub fn Cage.pile(self, food: Food) -> PileSize { @piles[Int(food)] }
+
+pub fn Cage.scraps(self) -> Int { @piles[0] + @piles[1] + @piles[2] + @piles[3] }
+
+pub fn Cage.toggle_door(edit self, visitor: Visitor) {
+  claim every other: Visitor { @admits(other) == (old @admits(other) != (other == visitor)) }
+  claim @piles == old @piles
+
+  @open_to = Visitor.all.filter(other => @admits(other) != (other == visitor))
+}
+
+pub fn Cage.has_room_for(self, food: Food) -> Bool {
+  @pile(food) < max_pile and @scraps() < max_scraps
+}
+
+pub fn Cage.add_scrap(edit self, food: Food) {
+  if @has_room_for(food) { @piles[Int(food)] += 1 }
+}
+
+pub fn Cage.remove_scrap(edit self, food: Food) {
+  if @pile(food) > 0 { @piles[Int(food)] -= 1 }
+}

@@ -1,0 +1,63 @@
+import json
+import ./cast { Food }
+
+const green = Square { place: :village, number: 216 }
+
+test "a pile grows only while it and the tray have room" {
+  var cage = Cage([])
+  cage.add_scrap(:fish)
+  expect cage.piles == [6, 6, 6, 6]
+
+  for _ in 0..7 { cage.remove_scrap(:bread) }
+  cage.remove_scrap(:apple)
+  for _ in 0..7 { cage.add_scrap(:fish) }
+  expect cage.piles == [0, 6, 12, 5]
+}
+
+test "a study ends after five nights" {
+  var study = Study(green)
+  for _ in 0..7 {
+    study.pass_night()
+    study.pass_night()
+    study.begin_evening()
+  }
+
+  expect study.nights.size == 5 and study.phase == :dawn
+}
+
+test "a web can't be presented before the first night" {
+  var study = Study(green)
+  study.present()
+  expect study.phase == :dusk
+}
+
+type Move = set(Spot, Cage) | pass_night | begin_evening | toggle(Link) | present
+
+fn make(edit study: Study, move: Move) {
+  match move {
+    :set(spot, cage) => study.set_cage(spot, cage)
+    :pass_night => study.pass_night()
+    :begin_evening => study.begin_evening()
+    :toggle(link) => study.toggle_link(link)
+    :present => study.present()
+  }
+}
+
+test "no move rewrites a past night or a presented study, and each is saved whole" (
+  moves: List<Move>,
+) {
+  var study = Study(green)
+  for move in moves {
+    before = copy study
+    make(edit study, move)
+    expect study.nights[..before.nights.size] == before.nights
+    expect before.phase != :presented or study == before
+    expect json.try_decode<Study>(json.encode(study)) == study
+  }
+}
+
+test "a saved study that breaks the rules isn't read" {
+  saved = json.encode(Study(green))
+  expect json.try_decode<Study>(saved.replace("dusk", "dawn")) is none
+  expect json.try_decode<Study>(saved.replace("[6,6,6,6]", "[7,6,6,6]")) is none
+}
