@@ -1,5 +1,4 @@
 import json
-import ./cast { Food }
 
 const green = Square { place: :village, number: 216 }
 

@@ -35,7 +35,7 @@ pub fn Web.without(self, link: Link) -> Web {
 pub fn Web.plus(self, link: Link) -> Web {
   claim every other: Link { result.has(other) == (@has(other) or other == link) }
 
-  Web { links: if @has(link) { @links } else { @links + [link] } }
+  Web { links: @without(link).links + [link] }
 }
 
 pub fn Web.takes_nothing(self, visitor: Visitor) -> Bool {

@@ -1,0 +1,12 @@
+.cage-picture { display: block; width: 100%; }
+.doorway { fill: #33293a; stroke: #7d5537; stroke-width: 2; transition: fill 0.25s; }
+.open .doorway { fill: #ffedb8; }
+
+.grate {
+  stroke: #a7adbf;
+  stroke-width: 2.4;
+  transform-origin: 0 -48px;
+  transition: scale 0.25s, opacity 0.25s;
+}
+
+.open .grate { scale: 1 0; opacity: 0; }
