@@ -36,3 +36,19 @@ main { display: grid; grid-template-columns: minmax(0, 1fr) 26rem; gap: 1.25rem;
 
 .portrait { flex: none; width: var(--portrait-size, 1.6rem); height: var(--portrait-size, 1.6rem); }
 .morsel { flex: none; width: var(--morsel-size, 1.3rem); height: var(--morsel-size, 1.3rem); }
+
+.strip {
+  display: flex;
+  flex-wrap: wrap;
+  align-items: center;
+  gap: 0.6rem 1rem;
+  min-height: 4.4rem;
+  padding: 0.7rem 1rem;
+  background: #2a2848;
+  color: #f1edff;
+}
+
+.strip p { flex: 1 1 16rem; margin: 0; }
+
+button.lamp { height: 2.7rem; padding: 0 1.2rem; border: 0; background: #ffd978; color: var(--ink); font-weight: 700; }
+button.lamp:hover { background: #ffe7a6; }

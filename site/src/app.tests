@@ -1,4 +1,5 @@
-import test_tabs { css, open_tab }
+import test_tabs { css, open_tab, wait }
+import ./helpers { pass_night }
 
 with test_tabs
 
@@ -26,4 +27,60 @@ test "a full tray takes more of one food only once it has less of another" {
   expect tab.texts(css("[data-spot=b] .pile b")) == ["0", "6", "12", "5"]
   expect tab.count(css("[data-spot=b] .scrap[data-food=fish]")) == 12
   expect tab.texts(css("[data-spot=b] small")) == ["23 of 24 scraps set out"]
+}
+
+// In the first square the sweeper takes fish and apple, the cats fish, the pigeons bread and
+// cheese, the mice cheese, and the ants bread and apple. The cats scare the mice, who scare the
+// ants.
+test "dawn shows what is left in each cage" {
+  tab = open_tab("/")
+  pass_night(tab)
+  expect tab.is_visible("Dawn after night 1")
+  expect tab.texts(css("[data-spot=a] .counts b")) == ["3", "4", "0", "1"]
+  expect tab.texts(css("[data-spot=b] .counts b")) == ["4", "2", "2", "2"]
+  expect tab.texts(css("[data-spot=c] .counts b")) == ["6", "4", "6", "6"]
+  expect tab.count(css("[data-spot=a] .scrap[data-food=bread]")) == 3
+  expect tab.count(css("[data-spot=a] .scrap")) == 8
+    and tab.count(css("[data-spot=a] .trace")) == 16
+
+  tab.click("Set up night 2")
+  tab.click("Less cheese in cage C")
+  pass_night(tab)
+  expect tab.texts(css("[data-spot=c] .counts b")) == ["6", "3", "6", "6"]
+  expect tab.texts(css("[data-spot=c] .counts small"))[1] == "left of 5"
+}
+
+test "there are five nights, and an impatient click spends none of them" {
+  tab = open_tab("/")
+  for night in 1..=4 {
+    expect tab.is_visible("Night {night} of 5")
+    tab.double_click("Let night fall")
+    wait(9s)
+    tab.double_click("Set up night {night + 1}")
+    wait(9s)
+  }
+
+  pass_night(tab)
+  expect tab.is_visible("That was the last night. Finish your web, and present it.")
+  expect tab.count(css(".strip button")) == 0
+}
+
+test "a reload in the dark spends no night" {
+  tab = open_tab("/")
+  tab.click("Let night fall")
+  wait(1s)
+  tab.reload()
+  wait(9s)
+  expect tab.is_visible("Night 1 of 5")
+}
+
+test "a night that falls in two tabs at once is spent once" {
+  (tab, other) = (open_tab("/"), open_tab("/"))
+  tab.click("Let night fall")
+  wait(2s)
+  other.click("Let night fall")
+  wait(1s)
+  tab.click("Set up night 2")
+  wait(9s)
+  expect tab.is_visible("Night 2 of 5") and other.is_visible("Night 2 of 5")
 }

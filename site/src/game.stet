@@ -1,14 +1,34 @@
 // The study that's being played, which is saved in the browser after every move.
 import storage
 import ./rules/cage { Cage }
+import ./rules/notebook { write_up }
 import ./rules/square { Square }
 import ./rules/study { Spot, Study }
 
 // This square's animals behave much as one would guess, and its first night runs backward.
 const first_square = Square { place: :village, number: 216 }
 
-live saved = storage.slot("study", Study(first_square))
+const darkness = 2.6s
+
+// A night that's falling here is called off if another tab moves on, or it would be spent twice.
+live saved = storage.slot("study", Study(first_square), on.outside_change: pass_night.stop())
 
 pub live current = @saved.value
+pub live is_dark = pass_night.running
+
+// The square has a value of its own, so that its web isn't grown again after every move.
+live studied = @current.square
+live hidden = @studied.hidden_web().web
+
+pub live entries = write_up(@hidden, @current.nights)
 
 pub fn set_cage(spot: Spot, changed: Cage) { @saved.change(it => it.set_cage(spot, changed)) }
+
+pub action pass_night() {
+  skip if running
+
+  await sleep(darkness)
+  @saved.change(it => it.pass_night())
+}
+
+pub fn begin_evening() { @saved.change(it => it.begin_evening()) }

@@ -1,8 +1,8 @@
 // A cage at dusk, with the controls for its doors and its piles.
 import ../art/cage_frame { CageFrame }
 import ../art/figures { Portrait }
-import ../art/scraps { Morsel, Scrap }
-import ../layout { scrap_home }
+import ../art/piles { Pile }
+import ../art/scraps { Morsel }
 import ../rules/cage { Cage, max_scraps }
 import ../rules/cast { Food, Visitor }
 
@@ -14,14 +14,7 @@ pub view CageSetup(letter: Str, planned: Cage, on.change: Cage) {
   }
 
   <CageFrame cage={planned} letter={letter} label="Cage {letter}, with {planned.scraps()} scraps">
-    for food in Food.all {
-      for scrap in 0..planned.pile(food) {
-        home = scrap_home(food, planned.pile(food), scrap)
-        <g class="scrap" data-food={food.name} transform="translate({home.x} {home.y})">
-          <Scrap food={food}/>
-        </g>
-      }
-    }
+    for food in Food.all { <Pile food={food} size={planned.pile(food)}/> }
   </CageFrame>
   <div class="cage-card light">
     <div class="doors" role="group" aria-label="Doors of cage {letter}">

@@ -9,7 +9,7 @@
   transition: --zenith 0.9s, --horizon 0.9s, background-color 0.9s;
 }
 
-.dusk {
+.at-dusk {
   --zenith: #3b3470;
   --horizon: #ffa768;
   --ground: #6c5b72;
@@ -17,6 +17,26 @@
   --lamp: #ffd978;
   --starlight: 0.55;
   --sun-depth: 130px;
+}
+
+.at-dark {
+  --zenith: #090a24;
+  --horizon: #272c66;
+  --ground: #25264a;
+  --lighting: brightness(0.3) saturate(0.7);
+  --lamp: #8a7443;
+  --starlight: 1;
+  --sun-depth: 150px;
+}
+
+.at-dawn {
+  --zenith: #3f86c4;
+  --horizon: #ffe2bd;
+  --ground: #a8988a;
+  --lighting: brightness(1.03) saturate(1);
+  --lamp: #5a5a78;
+  --starlight: 0;
+  --sun-depth: 0px;
 }
 
 .sky { position: relative; height: 12.5rem; background: linear-gradient(var(--zenith), var(--horizon) 75%); }
@@ -31,4 +51,12 @@ h2 { position: absolute; top: 0.9rem; left: 1.2rem; margin: 0; color: #fff; font
   padding: 0 1rem 1rem;
 }
 
-.cage { display: grid; grid-template-rows: auto 1fr; }
+.cage { position: relative; display: grid; grid-template-rows: auto minmax(10.8rem, 1fr); }
+.cage > :global(:not(.eyes)) { transition: filter 0.9s; }
+.cages[inert] .cage > :global(:not(.eyes)) { filter: brightness(0.14); }
+
+.eyes { position: absolute; inset: 0 0 auto; width: 100%; }
+.eyes g { fill: #ffe36e; opacity: 0; animation: peek 1.1s 0.6s 2; }
+.eyes g:nth-child(2) { animation-delay: 1s; }
+.eyes g:nth-child(3) { animation-delay: 1.4s; }
+@keyframes peek { 20%, 45%, 60%, 80% { opacity: 1; } 52% { opacity: 0; } }

@@ -1,0 +1,43 @@
+// The strip under the cages, which says what to do and has the button that moves the study on.
+import icons { Icon }
+import ../game
+import ../rules/study { Study }
+
+fn advice(current: Study) -> Str {
+  match current.phase {
+    :dusk if current.nights.is_empty() => "The market has closed. Who comes for the scraps? Choose who may enter each cage, or try these three as they stand."
+    :dusk => "Change the doors and the piles. A visitor alone shows what it takes, and company shows who scares it."
+    _ if current.has_nights_left() =>
+      "Count the leftovers, and draw what they tell you in your web."
+    _ => "That was the last night. Finish your web, and present it."
+  }
+}
+
+pub view NextStep() {
+  live is_dusk = game.current.phase == :dusk
+
+  <footer class="strip">
+    <p role="status">
+      if game.is_dark { "Something is rustling out there…" } else { {advice(game.current)} }
+    </p>
+    if game.current.has_nights_left() {
+      // One button does both jobs, so it keeps the focus. A double click mustn't spend a night.
+      <button
+        class="lamp"
+        aria-disabled={game.is_dark}
+        on.click={
+          if event.click_count > 1 { return }
+          if @is_dusk { game.pass_night() } else { game.begin_evening() }
+        }
+      >
+        if @is_dusk {
+          <Icon name={icons.moon}/>
+          "Let night fall"
+        } else {
+          <Icon name={icons.sunset}/>
+          "Set up night {game.current.nights.size + 1}"
+        }
+      </button>
+    }
+  </footer>
+}

@@ -1,0 +1,24 @@
+// Phrases that the page builds from the game's values.
+import ./rules/cage { Cage }
+import ./rules/cast { Visitor }
+
+// Joins words as in "cats, mice and ants".
+pub fn listed(items: [Text]) -> Text {
+  last = items.last() else return ""
+  if items.size == 1 { last } else { "{items[..items.size - 1].join(", ")} and {last}" }
+}
+
+pub fn admitted(cage: Cage) -> Text {
+  names = Visitor.all.filter(visitor => cage.admits(visitor)).map(visitor => "the {visitor.name}")
+  if names.is_empty() {
+    "nobody"
+  } else if names.size == Visitor.all.size {
+    "everyone"
+  } else {
+    listed(names)
+  }
+}
+
+expect admitted(Cage([])) == "nobody" and admitted(Cage(Visitor.all)) == "everyone"
+expect admitted(Cage([:ants])) == "the ants"
+expect admitted(Cage([:ants, :cats, :sweeper])) == "the sweeper, the cats and the ants"
