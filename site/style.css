@@ -52,3 +52,21 @@ main { display: grid; grid-template-columns: minmax(0, 1fr) 26rem; gap: 1.25rem;
 
 button.lamp { height: 2.7rem; padding: 0 1.2rem; border: 0; background: #ffd978; color: var(--ink); font-weight: 700; }
 button.lamp:hover { background: #ffe7a6; }
+
+.sheet {
+  display: grid;
+  grid-template-columns: minmax(0, 1fr);
+  gap: 0.7rem;
+  padding: 1rem 1.1rem;
+  border-radius: var(--panel-radius);
+  background: var(--paper);
+  color: var(--ink);
+}
+
+.sheet h2 { margin: 0; font-size: 1.35rem; }
+
+.from-sweeper { --visitor: #25805f; }
+.from-cats { --visitor: #d9772b; }
+.from-pigeons { --visitor: #4f6db3; }
+.from-mice { --visitor: #a4639a; }
+.from-ants { --visitor: #93291c; }

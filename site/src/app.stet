@@ -1,5 +1,6 @@
 import ./game
 import ./views/scene { Scene }
+import ./views/web_panel { WebPanel }
 
 view Page() {
   <div class="page dark">
@@ -11,6 +12,7 @@ view Page() {
     </header>
     <main>
       <Scene/>
+      <WebPanel/>
     </main>
   </div>
 }

@@ -4,6 +4,7 @@ import ./rules/cage { Cage }
 import ./rules/notebook { write_up }
 import ./rules/square { Square }
 import ./rules/study { Spot, Study }
+import ./rules/web { Link }
 
 // This square's animals behave much as one would guess, and its first night runs backward.
 const first_square = Square { place: :village, number: 216 }
@@ -32,3 +33,5 @@ pub action pass_night() {
 }
 
 pub fn begin_evening() { @saved.change(it => it.begin_evening()) }
+
+pub fn toggle_link(link: Link) { @saved.change(it => it.toggle_link(link)) }

@@ -1,6 +1,7 @@
 // Phrases that the page builds from the game's values.
 import ./rules/cage { Cage }
 import ./rules/cast { Visitor }
+import ./rules/web { Link }
 
 // Joins words as in "cats, mice and ants".
 pub fn listed(items: [Text]) -> Text {
@@ -22,3 +23,15 @@ pub fn admitted(cage: Cage) -> Text {
 expect admitted(Cage([])) == "nobody" and admitted(Cage(Visitor.all)) == "everyone"
 expect admitted(Cage([:ants])) == "the ants"
 expect admitted(Cage([:ants, :cats, :sweeper])) == "the sweeper, the cats and the ants"
+
+// A link as a clause, such as "the cats scare the mice".
+pub fn clause(link: Link) -> Text {
+  match link {
+    :takes(:sweeper, food) => "the sweeper sweeps up {food.name}"
+    :takes(eater, food) => "the {eater.name} eat {food.name}"
+    :scares(:sweeper, victim) => "the sweeper scares the {victim.name}"
+    :scares(bully, victim) => "the {bully.name} scare the {victim.name}"
+  }
+}
+
+pub fn capitalized(phrase: Str) -> Text { "{phrase[..1].upper_ascii()}{phrase[1..]}" }

@@ -14,6 +14,12 @@ pub fn Link.is_possible(self) -> Bool {
   }
 }
 
+pub fn Link.source(self) -> Visitor {
+  match self {
+    :takes(visitor, _) | :scares(visitor, _) => visitor
+  }
+}
+
 pub fn Link.involves(self, visitor: Visitor) -> Bool {
   match self {
     :takes(taker, _) => taker == visitor

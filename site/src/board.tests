@@ -1,0 +1,69 @@
+import test_tabs { css, open_blank_tab, open_tab }
+import ./helpers { arrows, card, draw }
+
+with test_tabs
+
+test "two clicks draw a link, and the same two rub it out" {
+  tab = open_tab("/")
+  draw(tab, "cats", "fish")
+  draw(tab, "sweeper", "mice")
+  draw(tab, "sweeper", "apple")
+  draw(tab, "cats", "fish")
+  expect tab.is_visible("Rubbed out: the cats eat fish. Do the same again to undo that.")
+  tab.reload()
+  expect arrows(tab) == ["the sweeper scares the mice", "the sweeper sweeps up apple"]
+}
+
+test "a link that can't be is explained, and not drawn" {
+  tab = open_tab("/")
+  draw(tab, "mice", "cats")
+  expect tab.is_visible("A visitor can only scare those who come after it, to its right.")
+  tab.click(card("fish"))
+  expect tab.is_visible("Start from a visitor, and then choose the food.")
+  draw(tab, "ants", "ants")
+  expect arrows(tab) == []
+}
+
+test "the keyboard draws too, and Escape lets go of a visitor" {
+  tab = open_tab("/")
+  tab.press_in(card("cats"), "enter")
+  expect tab.count(css(".node.target")) == 7
+  tab.press("escape")
+  tab.press_in(card("mice"), "enter")
+  tab.press_in(card("cheese"), "enter")
+  expect arrows(tab) == ["the mice eat cheese"]
+}
+
+test "a drag draws one link, which runs from one card to the other" {
+  tab = open_tab("/")
+  tab.drag(card("pigeons"), card("apple"))
+  expect arrows(tab) == ["the pigeons eat apple"]
+  expect tab.count(css(".node[aria-pressed=true]")) == 0
+
+  line = tab.bounding_box(css(".arrow .shaft"))
+  (from, to) = (tab.bounding_box(card("pigeons")), tab.bounding_box(card("apple")))
+  expect from.x < line.x < from.x + from.width and to.x < line.x + line.width < to.x + to.width
+
+  draw(tab, "cats", "mice")
+  expect arrows(tab) == ["the pigeons eat apple", "the cats scare the mice"]
+}
+
+test "a drag that's dropped on nothing, or cut short, draws nothing" {
+  tab = open_blank_tab()
+  tab.add_touch_screen()
+  tab.visit("/")
+  tab.drag(card("cats"), css("#web-title"))
+
+  tab.finger_down(card("cats"), 20.0, 20.0)
+  tab.finger_move(card("fish"), 20.0, 20.0)
+  expect tab.count(css(".thread")) == 1
+  tab.cancel_touch()
+  expect tab.count(css(".thread")) == 0 and arrows(tab) == []
+
+  tab.finger_down(card("ants"), 20.0, 20.0)
+  tab.finger_move(card("bread"), 20.0, 20.0)
+  tab.finger_up()
+  tab.tap(card("cats"))
+  tab.tap(card("fish"))
+  expect arrows(tab) == ["the ants eat bread", "the cats eat fish"]
+}

@@ -1,0 +1,129 @@
+// The board on which the player draws a web, by dragging from a visitor or by two clicks.
+import ../art/arrow { Arrow }
+import ../art/figures { Portrait }
+import ../art/scraps { Morsel }
+import ../game
+import ../layout { Point }
+import ../rules/cast { Visitor }
+import ../web_layout { Node, link_to, node_at }
+import ../words
+
+// `tip` is none until the pointer has left the card, since until then the press may be a click.
+data Drag { from: Visitor, tip: Point? = none }
+
+const instructions = "Drag from a visitor to a food that it takes, or to a visitor that it scares. Or click one and then the other."
+
+pub view Board() {
+  var chosen: Visitor? = none
+  var drag: Drag? = none
+  var was_dragged = false
+  var hint: Text = instructions
+
+  fn let_go() { (@chosen, @drag, @hint) = (none, none, instructions) }
+
+  fn connect(from: Visitor, target: Node) {
+    let_go()
+    link = link_to(from, target)
+    if target == :visitor(from) { return }
+    if not link.is_possible() {
+      @hint = "A visitor can only scare those who come after it, to its right."
+      return
+    }
+
+    verb = if game.current.sketch.has(link) { "Rubbed out" } else { "Drawn" }
+    game.toggle_link(link)
+    @hint = "{verb}: {words.clause(link)}. Do the same again to undo that."
+  }
+
+  fn click(node: Node) {
+    if @chosen is some(from) {
+      connect(from, node)
+    } else if node is :visitor(visitor) {
+      @chosen = visitor
+      @hint = "Now choose what the {visitor.name} might take, or scare."
+    } else {
+      @hint = "Start from a visitor, and then choose the food."
+    }
+  }
+
+  fn follow(pointer: Point) {
+    held = @drag else return
+    if held.tip is not none or node_at(pointer) != some(:visitor(held.from)) {
+      @drag = Drag { ..held, tip: pointer }
+    }
+  }
+
+  fn drop() {
+    held = @drag.take() else return
+    tip = held.tip else return
+    @was_dragged = true
+    if node_at(tip) is some(target) { connect(held.from, target) } else { let_go() }
+  }
+
+  <div
+    class="board"
+    on.pointermove={follow(Point {
+      x: event.x * web_layout.width / event.width,
+      y: event.y * web_layout.height / event.height,
+    })}
+    on.pointerup={drop()}
+    on.pointercancel={let_go()}
+    on.keydown.escape={let_go()}
+  >
+    <svg viewBox="0 0 {web_layout.width} {web_layout.height}" role="group" aria-label="Links">
+      <text x="0" y="14">"scares"</text>
+      <text x="0" y="268">"takes"</text>
+      for link in game.current.sketch.links key link { <Arrow link={link}/> }
+      if @drag is some(held) and held.tip is some(tip) { <Thread from={held.from} tip={tip}/> }
+    </svg>
+    for i, node in web_layout.nodes key i {
+      <Card
+        node={node}
+        aria-pressed={node is :visitor(visitor) and @chosen == visitor}
+        class.target={
+          (@drag?.from else @chosen) is some(from) and link_to(from, node).is_possible()
+        }
+        on.pointerdown={
+          @was_dragged = false
+          if node is :visitor(from) and event.button == 0 { @drag = Drag { from } }
+        }
+        on.pointermove={}
+        // A drag with a mouse ends in a click on the card where it began.
+        on.click={if not @was_dragged or event.click_count == 0 { click(node) }}
+      />
+    }
+  </div>
+  <p class="hint" role="status">{@hint}</p>
+}
+
+view Thread(from: Visitor, tip: Point) {
+  start = Node.visitor(from).center()
+
+  <line class="thread from-{from.name}" x1={start.x} y1={start.y} x2={tip.x} y2={tip.y}/>
+}
+
+view Card(node: Node, ...button) {
+  <button
+    class="plain node"
+    style.left="{100.0 * node.center().x / web_layout.width}%"
+    style.top="{100.0 * node.center().y / web_layout.height}%"
+    style.width="{100.0 * web_layout.card_width / web_layout.width}%"
+    style.height="{100.0 * web_layout.card_height / web_layout.height}%"
+    data-node={match node {
+      :visitor(visitor) => visitor.name
+      :food(food) => food.name
+    }}
+    ...
+  >
+    match node {
+      :visitor(visitor) => {
+        <span class="face from-{visitor.name}">
+          <Portrait visitor={visitor}/>
+          <b>{visitor.label}</b>
+          <small>"takes {visitor.helping}"</small>
+        </span>
+      }
+      :food(food) => <span class="face dish"><Morsel food={food}/><b>{food.label}</b></span>
+    }
+  </button>
+}
