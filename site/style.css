@@ -21,7 +21,10 @@ body { background: none; }
 h1, h2 { font-family: var(--font-heading); letter-spacing: 0; }
 h1 { color: #ffedb8; font-size: 1.8rem; white-space: nowrap; }
 
-main { display: grid; grid-template-columns: minmax(0, 1fr) 26rem; gap: 1.25rem; align-items: start; }
+main { display: grid; grid-template-columns: minmax(0, 1fr) 26rem; gap: 1.25rem; align-items: start; grid-template-rows: auto 1fr; }
+
+/* The web stays in view beside both the square and the notebook. */
+.web-panel { position: sticky; top: 1rem; grid-area: 1 / 2 / span 2; }
 
 .cage-card {
   display: grid;

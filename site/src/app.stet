@@ -1,4 +1,5 @@
 import ./game
+import ./views/field_notes { FieldNotes }
 import ./views/scene { Scene }
 import ./views/web_panel { WebPanel }
 
@@ -13,6 +14,7 @@ view Page() {
     <main>
       <Scene/>
       <WebPanel/>
+      <FieldNotes/>
     </main>
   </div>
 }

@@ -22,6 +22,7 @@ live studied = @current.square
 live hidden = @studied.hidden_web().web
 
 pub live entries = write_up(@hidden, @current.nights)
+pub live surprises = notebook.surprises(@entries)
 
 pub fn set_cage(spot: Spot, changed: Cage) { @saved.change(it => it.set_cage(spot, changed)) }
 

@@ -5,7 +5,7 @@ import ./rules/cast { Food, Visitor }
 import ./rules/web { Link }
 
 pub const width = 400.0
-pub const height = 380.0
+pub const height = 404.0
 pub const card_width = 70.0
 pub const card_height = 84.0
 
@@ -17,7 +17,7 @@ pub const nodes: List<Node> =
 pub fn Node.center(self) -> Point {
   match self {
     :visitor(visitor) => Point { x: 40.0 + 80.0 * F64(Int(visitor)), y: 140.0 }
-    :food(food) => Point { x: 56.0 + 96.0 * F64(Int(food)), y: 336.0 }
+    :food(food) => Point { x: 56.0 + 96.0 * F64(Int(food)), y: 360.0 }
   }
 }
 
@@ -51,8 +51,8 @@ fn diet_curve(taker: Visitor, food: Food) -> Curve {
   Curve {
     start: Point { x: from.x + 10.0 * F64(Int(food)) - 15.0, y: from.y + card_height / 2.0 },
     end: Point { x: to.x + 12.0 * F64(Int(taker) - 2), y: to.y - card_height / 2.0 - 8.0 },
-    start_bend: 40.0,
-    end_bend: -40.0,
+    start_bend: 24.0,
+    end_bend: -30.0,
   }
 }
 

@@ -1,6 +1,7 @@
 // Phrases that the page builds from the game's values.
 import ./rules/cage { Cage }
 import ./rules/cast { Visitor }
+import ./rules/notebook { Surprise }
 import ./rules/web { Link }
 
 // Joins words as in "cats, mice and ants".
@@ -35,3 +36,8 @@ pub fn clause(link: Link) -> Text {
 }
 
 pub fn capitalized(phrase: Str) -> Text { "{phrase[..1].upper_ascii()}{phrase[1..]}" }
+
+pub fn backward(surprise: Surprise) -> Text {
+  Surprise { outsider, food, open, fenced } = surprise
+  "Shutting out the {outsider.name} left less {food.name}, not more: {fenced.left(food)} in cage {fenced.tag()}, against {open.left(food)} in cage {open.tag()}."
+}

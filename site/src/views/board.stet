@@ -72,7 +72,7 @@ pub view Board() {
   >
     <svg viewBox="0 0 {web_layout.width} {web_layout.height}" role="group" aria-label="Links">
       <text x="0" y="14">"scares"</text>
-      <text x="0" y="268">"takes"</text>
+      <text x="0" y="296">"takes"</text>
       for link in game.current.sketch.links key link { <Arrow link={link}/> }
       if @drag is some(held) and held.tip is some(tip) { <Thread from={held.from} tip={tip}/> }
     </svg>

@@ -40,4 +40,4 @@
 
 .pile button:hover:enabled { background: #ffd978; }
 .pile button:disabled { opacity: 0.35; }
-small { color: var(--muted-foreground); text-align: center; font-size: 0.75rem; }
+small { text-align: center; font-size: 0.75rem; }

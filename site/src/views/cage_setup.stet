@@ -5,8 +5,9 @@ import ../art/piles { Pile }
 import ../art/scraps { Morsel }
 import ../rules/cage { Cage, max_scraps }
 import ../rules/cast { Food, Visitor }
+import ../rules/notebook { Entry }
 
-pub view CageSetup(letter: Str, planned: Cage, on.change: Cage) {
+pub view CageSetup(letter: Str, planned: Cage, repeat: Entry?, on.change: Cage) {
   fn change(step: fn(edit Cage)) {
     var changed = planned
     step(edit changed)
@@ -54,6 +55,10 @@ pub view CageSetup(letter: Str, planned: Cage, on.change: Cage) {
         </div>
       }
     </div>
-    <small>"{planned.scraps()} of {max_scraps} scraps set out"</small>
+    if repeat is some(entry) {
+      <small class="warning">"Same as cage {entry.tag()}, so nothing new"</small>
+    } else {
+      <small class="muted">"{planned.scraps()} of {max_scraps} scraps set out"</small>
+    }
   </div>
 }

@@ -2,6 +2,7 @@
 import icons { Icon }
 import ../game
 import ../rules/study { Study }
+import ../words
 
 fn advice(current: Study) -> Str {
   match current.phase {
@@ -15,10 +16,18 @@ fn advice(current: Study) -> Str {
 
 pub view NextStep() {
   live is_dusk = game.current.phase == :dusk
+  live news = game.surprises.first_where(it => it.night() == game.current.nights.size)
 
   <footer class="strip">
     <p role="status">
-      if game.is_dark { "Something is rustling out there…" } else { {advice(game.current)} }
+      if game.is_dark {
+        "Something is rustling out there…"
+      } else if not @is_dusk and @news is some(surprise) {
+        <b>"Backward! "</b>
+        "{words.backward(surprise)} Who was freed to feast?"
+      } else {
+        {advice(game.current)}
+      }
     </p>
     if game.current.has_nights_left() {
       // One button does both jobs, so it keeps the focus. A double click mustn't spend a night.

@@ -52,8 +52,9 @@ h2 { position: absolute; top: 0.9rem; left: 1.2rem; margin: 0; color: #fff; font
 }
 
 .cage { position: relative; display: grid; grid-template-rows: auto minmax(10.8rem, 1fr); }
-.cage > :global(:not(.eyes)) { transition: filter 0.9s; }
-.cages[inert] .cage > :global(:not(.eyes)) { filter: brightness(0.14); }
+.cage > :global(:not(.eyes)) { transition: filter 0.9s, opacity 0.9s; }
+.cages[inert] :global(.cage-picture) { filter: brightness(0); opacity: 0.7; }
+.cages[inert] :global(.cage-card) { opacity: 0; }
 
 .eyes { position: absolute; inset: 0 0 auto; width: 100%; }
 .eyes g { fill: #ffe36e; opacity: 0; animation: peek 1.1s 0.6s 2; }

@@ -1,6 +1,7 @@
 // The square itself: the sky, the houses and the three cages.
 import ../art/skyline { Skyline }
 import ../game
+import ../rules/notebook { find_repeat }
 import ../rules/study { Spot, max_nights }
 import ./cage_count { CageCount }
 import ./cage_setup { CageSetup }
@@ -44,6 +45,7 @@ view Setups() {
       <CageSetup
         letter={spot.letter}
         planned={game.current.plan.cage(spot)}
+        repeat={find_repeat(game.entries, game.current.plan.cage(spot))}
         on.change={game.set_cage(spot, value)}
       />
       if game.is_dark { <Eyes/> }
