@@ -1,5 +1,5 @@
 import test_tabs { css, open_tab }
-import ./helpers { draw, pass_night }
+import ./helpers { draw, pass_night, run_three_nights }
 
 with test_tabs
 
@@ -52,4 +52,12 @@ test "a cage that repeats an earlier one says so" {
     "23 of 24 scraps set out",
     "Same as cage 1C, so nothing new",
   ]
+}
+
+test "the possible webs dwindle to one" {
+  tab = open_tab("/")
+  expect tab.texts(css(".progress dd")) == ["915,502,500"]  // census.tests works this out.
+  run_three_nights(tab)
+  draw(tab, "mice", "cheese")
+  expect tab.texts(css(".progress dd")) == ["1", "2 of 9"]
 }

@@ -1,6 +1,7 @@
 // The study that's being played, which is saved in the browser after every move.
 import storage
 import ./rules/cage { Cage }
+import ./rules/census { count_fitting_webs }
 import ./rules/notebook { write_up }
 import ./rules/square { Square }
 import ./rules/study { Spot, Study }
@@ -17,12 +18,15 @@ live saved = storage.slot("study", Study(first_square), on.outside_change: pass_
 pub live current = @saved.value
 pub live is_dark = pass_night.running
 
-// The square has a value of its own, so that its web isn't grown again after every move.
+// These have values of their own, so that what follows from them isn't redone after every move.
 live studied = @current.square
+live nights = @current.nights
+
 live hidden = @studied.hidden_web().web
 
-pub live entries = write_up(@hidden, @current.nights)
+pub live entries = write_up(@hidden, @nights)
 pub live surprises = notebook.surprises(@entries)
+pub live fitting_webs = count_fitting_webs(@entries)
 
 pub fn set_cage(spot: Spot, changed: Cage) { @saved.change(it => it.set_cage(spot, changed)) }
 

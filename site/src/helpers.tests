@@ -20,3 +20,26 @@ pub fn arrows(tab: BrowserTab, selector: Str = ".arrow") -> List<Text> {
     i => tab.attribute(css(".board g:nth-child({i + 1} of {selector})"), "aria-label") else "",
   )
 }
+
+// Opens just the named doors of a cage.
+pub fn open_doors(tab: BrowserTab, letter: Str, names: [Str]) {
+  for name in ["sweeper", "cats", "pigeons", "mice", "ants"] {
+    door = "Let {name} into cage {letter}"
+    if (tab.attribute(door, "aria-pressed") == "true") != names.has(name) { tab.click(door) }
+  }
+}
+
+// These three nights settle the first square's web.
+pub fn run_three_nights(tab: BrowserTab) {
+  pass_night(tab)
+  tab.click("Set up night 2")
+  open_doors(tab, "A", ["sweeper", "ants"])
+  open_doors(tab, "B", ["cats", "pigeons"])
+  open_doors(tab, "C", ["mice", "ants"])
+  pass_night(tab)
+  tab.click("Set up night 3")
+  open_doors(tab, "A", ["sweeper", "cats"])
+  open_doors(tab, "B", ["cats", "mice"])
+  open_doors(tab, "C", ["pigeons", "ants"])
+  pass_night(tab)
+}

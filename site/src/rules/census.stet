@@ -1,0 +1,63 @@
+// How many webs could still be the hidden one, given the notebook.
+//
+// There are a billion webs, which is too many to try one by one. But once the scares are chosen,
+// the guests in each cage are known, and each food's takers can be chosen by themselves.
+import ./cast { Food, Visitor, subsets }
+import ./night { guests }
+import ./notebook { Entry }
+import ./web { Web, possible_scares }
+
+// A set of visitors, with a bit for each.
+type Group = Int where 0 <= it < 32
+
+const everyone: Group = 31
+
+// How much of one pile each group takes.
+const appetites: List<Int> =
+  subsets(Visitor.all).map(group => group.sum(visitor => visitor.helping))
+
+fn group_of(visitors: [Visitor]) -> Group { visitors.sum(visitor => 1 << Int(visitor)) }
+
+// Counts the webs that would have given these counts, and that keep the two rules which the player
+// is told: every link can be found, and at most one visitor takes nothing.
+pub fn count_fitting_webs(entries: [Entry]) -> Int {
+  subsets(possible_scares).sum(links => count_with_scares(Web { links }, entries))
+}
+
+fn count_with_scares(scares: Web, entries: [Entry]) -> Int {
+  crowds = entries.map(entry => group_of(guests(scares, entry.cage)))
+
+  // ways[fed] counts the diets so far in which just that group takes something.
+  var ways = [0; 32]
+  ways[0] = 1
+  for food in Food.all {
+    var next = [0; 32]
+    for takers in 0..=everyone {
+      if not explains(takers, food, entries, crowds) { continue }
+      for fed in 0..=everyone { next[fed | takers] += ways[fed] }
+    }
+
+    ways = next
+  }
+
+  loiterers = Visitor.all.filter(visitor => can_loiter(scares, visitor))
+  ways[everyone] + loiterers.sum(loiterer => ways[everyone - group_of([loiterer])])
+}
+
+fn explains(takers: Group, food: Food, entries: [Entry], crowds: [Group]) -> Bool {
+  for at, entry in entries {
+    if entry.gone(food) != min(entry.cage.pile(food), appetites[takers & crowds[at]]) {
+      return false
+    }
+  }
+
+  true
+}
+
+// A scare of someone who takes nothing only shows if it frees a third visitor, whom the bully
+// doesn't scare as well.
+fn can_loiter(scares: Web, loiterer: Visitor) -> Bool {
+  bullies = Visitor.all.filter(bully => scares.has(:scares(bully, loiterer)))
+  victims = Visitor.all.filter(victim => scares.has(:scares(loiterer, victim)))
+  bullies.all(bully => victims.any(victim => not scares.has(:scares(bully, victim))))
+}

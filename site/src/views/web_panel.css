@@ -1,0 +1,4 @@
+.progress { display: flex; justify-content: space-between; gap: 1rem; margin: 0; padding-top: 0.7rem; border-top: 1px solid #e6d9ba; }
+.progress div + div { text-align: end; }
+dt { color: var(--muted-foreground); font-size: 0.8rem; }
+dd { margin: 0; font: 700 1.6rem var(--font-heading); }
