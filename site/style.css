@@ -68,6 +68,8 @@ button.lamp:hover { background: #ffe7a6; }
 
 .sheet h2 { margin: 0; font-size: 1.35rem; }
 
+.board { position: relative; container-type: inline-size; user-select: none; -webkit-user-select: none; }
+
 .from-sweeper { --visitor: #25805f; }
 .from-cats { --visitor: #d9772b; }
 .from-pigeons { --visitor: #4f6db3; }

@@ -1,3 +1,4 @@
+import widgets/dialog
 import ./game
 import ./views/field_notes { FieldNotes }
 import ./views/scene { Scene }
@@ -16,5 +17,6 @@ view Page() {
       <WebPanel/>
       <FieldNotes/>
     </main>
+    <dialog.ConfirmDialog/>
   </div>
 }

@@ -5,7 +5,7 @@ import ./rules/census { count_fitting_webs }
 import ./rules/notebook { write_up }
 import ./rules/square { Square }
 import ./rules/study { Spot, Study }
-import ./rules/web { Link }
+import ./rules/web { Link, Web }
 
 // This square's animals behave much as one would guess, and its first night runs backward.
 const first_square = Square { place: :village, number: 216 }
@@ -28,6 +28,9 @@ pub live entries = write_up(@hidden, @nights)
 pub live surprises = notebook.surprises(@entries)
 pub live fitting_webs = count_fitting_webs(@entries)
 
+// The views only get the hidden web from here, once the player's own can't be changed.
+pub live revealed: Web? = if @current.phase == :presented { @hidden } else { none }
+
 pub fn set_cage(spot: Spot, changed: Cage) { @saved.change(it => it.set_cage(spot, changed)) }
 
 pub action pass_night() {
@@ -40,3 +43,5 @@ pub action pass_night() {
 pub fn begin_evening() { @saved.change(it => it.begin_evening()) }
 
 pub fn toggle_link(link: Link) { @saved.change(it => it.toggle_link(link)) }
+
+pub fn present() { @saved.change(it => it.present()) }

@@ -43,3 +43,18 @@ pub fn run_three_nights(tab: BrowserTab) {
   open_doors(tab, "C", ["pigeons", "ants"])
   pass_night(tab)
 }
+
+// All of the first square's web, except that the mice scare the ants.
+pub fn draw_nearly_all(tab: BrowserTab) {
+  for pair in "sweeper fish,sweeper apple,cats fish,cats mice,pigeons bread,pigeons cheese,mice cheese,ants bread,ants apple".split(
+    ','
+  ) {
+    (from, to) = pair.cut(' ')
+    draw(tab, from, to else panic("each pair has a space"))
+  }
+}
+
+pub fn present(tab: BrowserTab) {
+  tab.click("Present my web")
+  tab.click("Present it")
+}

@@ -1,8 +1,9 @@
 // Phrases that the page builds from the game's values.
 import ./rules/cage { Cage }
 import ./rules/cast { Visitor }
+import ./rules/evidence { tell_apart }
 import ./rules/notebook { Surprise }
-import ./rules/web { Link }
+import ./rules/web { Link, Web }
 
 // Joins words as in "cats, mice and ants".
 pub fn listed(items: [Text]) -> Text {
@@ -35,9 +36,23 @@ pub fn clause(link: Link) -> Text {
   }
 }
 
-pub fn capitalized(phrase: Str) -> Text { "{phrase[..1].upper_ascii()}{phrase[1..]}" }
-
 pub fn backward(surprise: Surprise) -> Text {
   Surprise { outsider, food, open, fenced } = surprise
   "Shutting out the {outsider.name} left less {food.name}, not more: {fenced.left(food)} in cage {fenced.tag()}, against {open.left(food)} in cage {open.tag()}."
 }
+
+// An experiment that would have shown whether a link is in the hidden web.
+pub fn evidence_about(link: Link, hidden: Web) -> Text {
+  (guess, change) = if hidden.has(link) {
+    (hidden.without(link), "Without")
+  } else {
+    (hidden.plus(link), "With")
+  }
+
+  trial = tell_apart(hidden, guess)
+    else return "It would change no count, and such links are never hidden."
+  "Set out {trial.cage.pile(trial.food)} {trial.food.name} for {admitted(trial.cage)}, and {trial.count(hidden)} are left. {change} this link, it would be {trial.count(guess)}."
+}
+
+expect evidence_about(:scares(:cats, :mice), Web {})
+  == "It would change no count, and such links are never hidden."

@@ -1,12 +1,11 @@
 // The board on which the player draws a web, by dragging from a visitor or by two clicks.
 import ../art/arrow { Arrow }
-import ../art/figures { Portrait }
-import ../art/scraps { Morsel }
 import ../game
 import ../layout { Point }
 import ../rules/cast { Visitor }
 import ../web_layout { Node, link_to, node_at }
 import ../words
+import ./diagram { Card, Links }
 
 // `tip` is none until the pointer has left the card, since until then the press may be a click.
 data Drag { from: Visitor, tip: Point? = none }
@@ -70,12 +69,10 @@ pub view Board() {
     on.pointercancel={let_go()}
     on.keydown.escape={let_go()}
   >
-    <svg viewBox="0 0 {web_layout.width} {web_layout.height}" role="group" aria-label="Links">
-      <text x="0" y="14">"scares"</text>
-      <text x="0" y="296">"takes"</text>
+    <Links>
       for link in game.current.sketch.links key link { <Arrow link={link}/> }
       if @drag is some(held) and held.tip is some(tip) { <Thread from={held.from} tip={tip}/> }
-    </svg>
+    </Links>
     for i, node in web_layout.nodes key i {
       <Card
         node={node}
@@ -100,30 +97,4 @@ view Thread(from: Visitor, tip: Point) {
   start = Node.visitor(from).center()
 
   <line class="thread from-{from.name}" x1={start.x} y1={start.y} x2={tip.x} y2={tip.y}/>
-}
-
-view Card(node: Node, ...button) {
-  <button
-    class="plain node"
-    style.left="{100.0 * node.center().x / web_layout.width}%"
-    style.top="{100.0 * node.center().y / web_layout.height}%"
-    style.width="{100.0 * web_layout.card_width / web_layout.width}%"
-    style.height="{100.0 * web_layout.card_height / web_layout.height}%"
-    data-node={match node {
-      :visitor(visitor) => visitor.name
-      :food(food) => food.name
-    }}
-    ...
-  >
-    match node {
-      :visitor(visitor) => {
-        <span class="face from-{visitor.name}">
-          <Portrait visitor={visitor}/>
-          <b>{visitor.label}</b>
-          <small>"takes {visitor.helping}"</small>
-        </span>
-      }
-      :food(food) => <span class="face dish"><Morsel food={food}/><b>{food.label}</b></span>
-    }
-  </button>
 }

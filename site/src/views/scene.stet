@@ -35,7 +35,7 @@ pub view Scene() {
     <div class="cages" inert={game.is_dark}>
       if @light == :dawn { <Counts/> } else { <Setups/> }
     </div>
-    <NextStep/>
+    if game.revealed is none { <NextStep/> }
   </section>
 }
 

@@ -1,18 +1,57 @@
 // The sheet of paper that has the player's web on it.
+import widgets/dialog
 import ../game
 import ./board { Board }
+import ./report { Report }
+
+live fitting = game.entries.count(entry => entry.fits(game.current.sketch))
+
+fn doubts() -> Str {
+  if @fitting < game.entries.size {
+    "It doesn't fit every cage in your notebook yet."
+  } else if game.fitting_webs > 1 {
+    "It fits your notebook, but it isn't the only web that does."
+  } else {
+    "It fits your notebook, and no other web that could be hidden does."
+  }
+}
+
+action ask_to_present() {
+  skip if running
+
+  detail = "{doubts()} Presenting it ends the study, and shows what really happened."
+  if await dialog.confirm(
+    "Present this web?",
+    detail: detail,
+    accept: "Present it",
+    decline: "Not yet",
+  ) {
+    game.present()
+  }
+}
 
 pub view WebPanel() {
   <section class="sheet web-panel light" aria-labelledby="web-title">
-    <h2 id="web-title">"Your food web"</h2>
-    <Board/>
-    <Progress/>
+    if game.revealed is some(hidden) {
+      <Report presented={game.current} hidden={hidden}/>
+    } else {
+      <h2 id="web-title">"Your food web"</h2>
+      <Board/>
+      <Progress/>
+      <footer>
+        <button
+          class="primary"
+          disabled={not game.current.can_present() or game.is_dark}
+          on.click={ask_to_present()}
+        >
+          "Present my web"
+        </button>
+      </footer>
+    }
   </section>
 }
 
 view Progress() {
-  live fitting = game.entries.count(entry => entry.fits(game.current.sketch))
-
   <dl class="progress">
     <div>
       <dt>"Webs that are still possible"</dt>

@@ -1,0 +1,56 @@
+import test_tabs { css, open_tab, wait }
+import ./helpers { arrows, card, draw, draw_nearly_all, pass_night, present, run_three_nights }
+
+with test_tabs
+
+test "the right web in three nights earns three stars" {
+  tab = open_tab("/")
+  run_three_nights(tab)
+  draw_nearly_all(tab)
+  draw(tab, "mice", "ants")
+  tab.click("Present my web")
+  expect tab.has_text(css("dialog"), "no other web")
+  tab.click("Present it")
+  expect tab.is_focused(css("h2", text: "You found the whole web!"))
+  expect tab.texts(css(".summary")) == ["You found 10 of its 10 links in 3 nights."]
+  expect tab.count(css(".stars .earned")) == 3 and arrows(tab, ".found").size == 10
+}
+
+test "each error is marked, with the cage that would have shown it" {
+  tab = open_tab("/")
+  pass_night(tab)
+  draw_nearly_all(tab)
+  draw(tab, "cats", "cheese")
+  present(tab)
+  tab.reload()
+  expect tab.is_visible("Very nearly") and tab.count(css(".stars .earned")) == 0
+  expect tab.texts(css(".summary"))
+    == ["You found 9 of its 10 links in 1 night, and drew 1 that it doesn't have."]
+  expect arrows(tab, ".missed") == ["the mice scare the ants"]
+  expect arrows(tab, ".mistaken") == ["the cats eat cheese"]
+  expect tab.texts(css(".errors b"))
+    == ["Missed: the mice scare the ants.", "Not so: the cats eat cheese."]
+  expect tab.texts(css(".errors small")) == [
+    "Set out 12 bread for the mice and the ants, and 12 are left. Without this link, it would be 11.",
+    "Set out 12 cheese for the cats, and 12 are left. With this link, it would be 9.",
+  ]
+  expect tab.is_disabled(card("cats"))
+}
+
+test "presenting waits for a dawn, warns of doubts, and can be called off" {
+  tab = open_tab("/")
+  expect tab.is_disabled("Present my web")
+  pass_night(tab)
+  tab.click("Present my web")
+  expect tab.has_text(css("dialog"), "It doesn't fit every cage")
+  tab.click("Not yet")
+
+  draw_nearly_all(tab)
+  draw(tab, "mice", "ants")
+  tab.click("Set up night 2")
+  tab.click("Let night fall")
+  expect tab.is_disabled("Present my web")
+  wait(3s)
+  tab.click("Present my web")
+  expect tab.has_text(css("dialog"), "it isn't the only web")
+}
