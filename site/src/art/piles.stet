@@ -1,4 +1,4 @@
-import ../layout { scrap_home }
+import ../layout { Point, scrap_home }
 import ../rules/cast { Food }
 import ./scraps { Scrap }
 
@@ -7,19 +7,23 @@ pub view Pile(food: Food, size: Int, gone: Int = 0) {
   for scrap in 0..size {
     home = scrap_home(food, size, scrap)
     if scrap < gone {
-      <circle
-        class="trace"
-        cx={home.x}
-        cy={home.y}
-        r="6"
-        fill="none"
-        stroke="#fff6"
-        stroke-dasharray="2 2.7"
-      />
+      <Trace at={home}/>
     } else {
       <g class="scrap" data-food={food.name} transform="translate({home.x} {home.y})">
         <Scrap food={food}/>
       </g>
     }
   }
+}
+
+pub view Trace(at: Point) {
+  <circle
+    class="trace"
+    cx={at.x}
+    cy={at.y}
+    r="6"
+    fill="none"
+    stroke="#fff6"
+    stroke-dasharray="2 2.7"
+  />
 }

@@ -1,42 +1,59 @@
 // The square itself: the sky, the houses and the three cages.
 import ../art/skyline { Skyline }
+import ../choreography
 import ../game
+import ../playback
 import ../rules/notebook { find_repeat }
 import ../rules/study { Spot, max_nights }
 import ./cage_count { CageCount }
+import ./cage_replay { CageReplay }
 import ./cage_setup { CageSetup }
 import ./next_step { NextStep }
+import ./replay_controls { ReplayControls }
 
-table Light | clock: F64 {
-  dusk      | 7.0
-  dark      | 12.0
-  dawn      | 6.0
-}
+type Light = dusk | dark | dawn
 
-live light: Light = if game.is_dark {
-  :dark
-} else if game.current.phase == :dusk {
-  :dusk
+// `hour` is what the clock on the tower shows.
+data Sky { light: Light, hour: F64, heading: Text }
+
+live passed = game.current.nights.size
+
+live sky = if playback.showing is some(replay) {
+  Sky {
+    light: if playback.clock < choreography.dawn { :dark } else { :dawn },
+    hour: 8.0 + 2.0 * playback.clock,
+    heading: "Night {replay.night}, {replay.version.label}",
+  }
+} else if game.current.phase != :dusk {
+  Sky { light: :dawn, hour: 6.0, heading: "Dawn after night {@passed}" }
+} else if game.is_dark {
+  Sky { light: :dark, hour: 12.0, heading: "Night {@passed + 1} of {max_nights}" }
 } else {
-  :dawn
-}
-
-live heading = match @light {
-  :dawn => "Dawn after night {game.current.nights.size}"
-  _ => "Night {game.current.nights.size + 1} of {max_nights}"
+  Sky { light: :dusk, hour: 7.0, heading: "Night {@passed + 1} of {max_nights}" }
 }
 
 pub view Scene() {
-  <section class="scene at-{@light.name}" aria-label="The square">
+  <section id="square" class="scene at-{@sky.light.name}" aria-label="The square">
     <div class="sky">
-      <Skyline hour={@light.clock}/>
-      <h2>{@heading}</h2>
+      <Skyline hour={@sky.hour}/>
+      <h2>{@sky.heading}</h2>
     </div>
-    <div class="cages" inert={game.is_dark}>
-      if @light == :dawn { <Counts/> } else { <Setups/> }
-    </div>
-    if game.revealed is none { <NextStep/> }
+    if playback.showing is some(replay) {
+      <div class="cages"><Replays night={replay.night}/></div>
+      <ReplayControls replay={replay}/>
+    } else {
+      <div class="cages" inert={game.is_dark}>
+        if game.current.phase == :dusk { <Setups/> } else { <Counts/> }
+      </div>
+      <NextStep/>
+    }
   </section>
+}
+
+view Replays(night: Int) {
+  for entry in game.entries.filter(it => it.night == night) key entry.spot {
+    <div class="cage" data-spot={entry.spot.name}><CageReplay entry={entry}/></div>
+  }
 }
 
 view Setups() {
@@ -54,7 +71,7 @@ view Setups() {
 }
 
 view Counts() {
-  for entry in game.entries.filter(it => it.night == game.current.nights.size) key entry.spot {
+  for entry in game.entries.filter(it => it.night == @passed) key entry.spot {
     <div class="cage" data-spot={entry.spot.name}><CageCount entry={entry}/></div>
   }
 }

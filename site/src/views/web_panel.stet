@@ -1,10 +1,12 @@
 // The sheet of paper that has the player's web on it.
 import widgets/dialog
 import ../game
+import ../playback
 import ./board { Board }
 import ./report { Report }
 
 live fitting = game.entries.count(entry => entry.fits(game.current.sketch))
+live is_ready = game.current.can_present() and not game.is_dark
 
 fn doubts() -> Str {
   if @fitting < game.entries.size {
@@ -34,16 +36,19 @@ pub view WebPanel() {
   <section class="sheet web-panel light" aria-labelledby="web-title">
     if game.revealed is some(hidden) {
       <Report presented={game.current} hidden={hidden}/>
+      <footer><button on.click={playback.watch(1, :truth)}>"Watch the replay"</button></footer>
     } else {
       <h2 id="web-title">"Your food web"</h2>
       <Board/>
       <Progress/>
       <footer>
         <button
-          class="primary"
-          disabled={not game.current.can_present() or game.is_dark}
-          on.click={ask_to_present()}
+          disabled={not @is_ready}
+          on.click={playback.watch(game.current.nights.size, :sketch)}
         >
+          "Act it out"
+        </button>
+        <button class="primary" disabled={not @is_ready} on.click={ask_to_present()}>
           "Present my web"
         </button>
       </footer>

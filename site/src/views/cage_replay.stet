@@ -1,0 +1,54 @@
+// A cage during a replay, with a log of each visit so far.
+import ../art/cage_frame { CageFrame }
+import ../art/figures { Portrait }
+import ../art/scraps { Morsel }
+import ../art/stage { Stage }
+import ../choreography { Actor, dawn, frame_at }
+import ../playback
+import ../rules/cast { Food }
+import ../rules/notebook { Entry }
+import ../words
+
+pub view CageReplay(entry: Entry) {
+  live frame = frame_at(playback.played_web, entry.cage, playback.clock)
+  live tally = @frame.tally()
+  live is_wrong = playback.clock >= dawn and not entry.fits(playback.played_web)
+
+  <CageFrame cage={entry.cage} letter={entry.spot.letter} label="Cage {entry.spot.letter} by night">
+    <Stage frame={@frame}/>
+  </CageFrame>
+  <div class="cage-card light">
+    <ol class="log">
+      for actor in @frame.actors {
+        <li class.waiting={not actor.has_arrived}>
+          <Portrait visitor={actor.visitor}/>
+          <span class="sr-only">"{actor.visitor.label}: "</span>
+          if actor.has_arrived { <Doings actor={actor}/> } else { "due at {actor.visitor.hour}" }
+        </li>
+      }
+    </ol>
+    <p class="tally">
+      "{@tally.eaten} eaten + {@tally.swept} swept + {@tally.left} left = {entry.cage.scraps()}"
+    </p>
+    if @is_wrong { <p class="mismatch">"Not what you counted"</p> }
+  </div>
+}
+
+view Doings(actor: Actor) {
+  match actor.visit {
+    :shut_out => <span class="muted">"shut out"</span>
+    :scared(bullies) => <span class="danger">
+      "scared off by {words.listed(bullies.map(it => it.name.text()))}"
+    </span>
+    :came(bites) if bites.is_empty() => "came, and took nothing"
+    :came(bites) => {
+      if actor.visitor == :sweeper { "swept up" } else { "ate" }
+      for food in Food.all {
+        amount = bites.count(bite => bite.food == food)
+        if amount > 0 {
+          <b>" {amount}"<span class="sr-only">" {food.name}"</span><Morsel food={food}/></b>
+        }
+      }
+    }
+  }
+}
