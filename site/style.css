@@ -70,6 +70,9 @@ button.lamp:hover { background: #ffe7a6; }
 
 .board { position: relative; container-type: inline-size; user-select: none; -webkit-user-select: none; }
 
+.sheet, dialog { --secondary: #efe3c6; --accent: #e6d7b2; }
+dialog { width: 34rem; background: var(--paper); color: var(--ink); }
+
 .from-sweeper { --visitor: #25805f; }
 .from-cats { --visitor: #d9772b; }
 .from-pigeons { --visitor: #4f6db3; }

@@ -1,22 +1,39 @@
+import icons { Icon }
 import widgets/dialog
 import ./game
 import ./views/field_notes { FieldNotes }
+import ./views/help { Help }
 import ./views/scene { Scene }
+import ./views/square_picker { SquarePicker }
 import ./views/web_panel { WebPanel }
 
+type Popup = help | new_square
+
 view Page() {
+  var popup: Popup? = none
+
   <div class="page dark">
     <header>
       <hgroup>
         <h1>"Who Eats the Leftovers"</h1>
         <p>{game.current.square.title()}</p>
       </hgroup>
+      <button class="ghost" on.click={@popup = :help}>
+        <Icon name={icons.book_open}/>"How to play"
+      </button>
+      <button class="ghost" on.click={@popup = :new_square}>
+        <Icon name={icons.map}/>"New square"
+      </button>
     </header>
     <main>
       <Scene/>
-      <WebPanel/>
+      <WebPanel key={game.current.square} on.move_on={@popup = :new_square}/>
       <FieldNotes/>
     </main>
+  </div>
+  <div class="light">
+    if @popup == :help { <Help on.close={@popup = none}/> }
+    if @popup == :new_square { <SquarePicker on.close={@popup = none}/> }
     <dialog.ConfirmDialog/>
   </div>
 }

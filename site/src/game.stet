@@ -45,3 +45,8 @@ pub fn begin_evening() { @saved.change(it => it.begin_evening()) }
 pub fn toggle_link(link: Link) { @saved.change(it => it.toggle_link(link)) }
 
 pub fn present() { @saved.change(it => it.present()) }
+
+pub fn start(chosen: Square) {
+  pass_night.stop()
+  @saved.set(Study(chosen))
+}

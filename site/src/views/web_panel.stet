@@ -32,13 +32,19 @@ action ask_to_present() {
   }
 }
 
-pub view WebPanel() {
+pub view WebPanel(on.move_on) {
   <section class="sheet web-panel light" aria-labelledby="web-title">
     if game.revealed is some(hidden) {
       <Report presented={game.current} hidden={hidden}/>
-      <footer><button on.click={playback.watch(1, :truth)}>"Watch the replay"</button></footer>
+      <footer>
+        <button on.click={playback.watch(1, :truth)}>"Watch the replay"</button>
+        <button class="primary" on.click={on.move_on()}>"Try another square"</button>
+      </footer>
     } else {
       <h2 id="web-title">"Your food web"</h2>
+      <p class="rule">
+        "Visitors come from left to right. Each takes its number of scraps from every pile that it likes, unless it's scared off."
+      </p>
       <Board/>
       <Progress/>
       <footer>

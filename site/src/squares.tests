@@ -1,0 +1,80 @@
+import test_tabs { css, open_tab, wait }
+import ./helpers { arrows, draw, pass_night, present }
+
+with test_tabs
+
+const warning = "This throws away your unfinished study of Village green no. 216."
+
+test "a new square starts afresh, with a web of its own" {
+  tab = open_tab("/")
+  pass_night(tab)
+  draw(tab, "cats", "fish")
+  present(tab)
+  tab.click("Try another square")
+  expect not tab.is_visible(warning) and tab.value(css("dialog [inputmode]")) != "216"
+  tab.type(css("dialog [inputmode]"), "344")
+  tab.click("Start")
+  expect tab.is_visible("Village green no. 344") and tab.is_visible("Night 1 of 5")
+  expect arrows(tab) == [] and tab.count(css(".notes tbody tr")) == 0
+
+  // The mice here eat cheese and apple.
+  pass_night(tab)
+  expect tab.texts(css("[data-spot=c] .counts b")) == ["6", "4", "6", "4"]
+}
+
+test "the picker refuses a bad number, and warns before it throws a study away" {
+  tab = open_tab("/")
+  pass_night(tab)
+  tab.click("New square")
+  expect tab.is_visible(warning)
+  for number in ["", "0", "1000", "ten"] {
+    tab.type(css("dialog [inputmode]"), "7")
+    tab.type(css("dialog [inputmode]"), number)
+    expect tab.is_disabled("Start")
+  }
+
+  tab.click("Cancel")
+  expect tab.is_visible("Dawn after night 1")
+}
+
+test "a night that's falling isn't spent in the next square" {
+  tab = open_tab("/")
+  tab.click("Let night fall")
+  tab.click("New square")
+  tab.click(css("[value=city]"))
+  tab.type(css("dialog [inputmode]"), "7")
+  tab.click("Start")
+  wait(9s)
+  expect tab.is_visible("Old city no. 7") and tab.is_visible("Night 1 of 5")
+}
+
+test "a replay ends when another tab starts a new square" {
+  (tab, other) = (open_tab("/"), open_tab("/"))
+  pass_night(tab)
+  present(tab)
+  expect other.is_visible("Night 1, as it happened")
+  tab.click("New square")
+  tab.click("Start")
+  expect other.is_visible("Night 1 of 5")
+}
+
+test "a damaged save gives the first square" {
+  tab = open_tab("/")
+  tab.store(:local, "study", `{"square": 3}`)
+  tab.reload()
+  expect tab.is_visible("Village green no. 216")
+}
+
+test "the help gives each visitor's hour and helping" {
+  tab = open_tab("/")
+  tab.click("How to play")
+  expect tab.texts(css(".timetable li")) == [
+    "9 pm Sweeper takes 4",
+    "11 pm Cats takes 3",
+    "1 am Pigeons takes 2",
+    "3 am Mice takes 2",
+    "5 am Ants takes 1",
+  ]
+  tab.click("Got it")
+  expect tab.count(css("dialog")) == 0
+}
