@@ -22,6 +22,7 @@ h1, h2 { font-family: var(--font-heading); letter-spacing: 0; }
 h1 { color: #ffedb8; font-size: 1.8rem; white-space: nowrap; }
 
 main { display: grid; grid-template-columns: minmax(0, 1fr) 26rem; gap: 1.25rem; align-items: start; grid-template-rows: auto 1fr; }
+main > * { scroll-margin-top: 0.5rem; }
 
 /* The web stays in view beside both the square and the notebook. */
 .web-panel { position: sticky; top: 1rem; grid-area: 1 / 2 / span 2; }
@@ -41,6 +42,8 @@ main { display: grid; grid-template-columns: minmax(0, 1fr) 26rem; gap: 1.25rem;
 .morsel { flex: none; width: var(--morsel-size, 1.3rem); height: var(--morsel-size, 1.3rem); }
 
 .strip {
+  position: sticky;
+  bottom: 0;
   display: flex;
   flex-wrap: wrap;
   align-items: center;
@@ -78,3 +81,38 @@ dialog { width: 34rem; background: var(--paper); color: var(--ink); }
 .from-pigeons { --visitor: #4f6db3; }
 .from-mice { --visitor: #a4639a; }
 .from-ants { --visitor: #93291c; }
+
+/* Pointing at a visitor picks its own arrows out of the tangle. */
+.arrow { transition: opacity 0.15s; }
+
+@media (hover: hover) {
+  .board:has(.node .from-sweeper:hover) .arrow:not(.from-sweeper),
+  .board:has(.node .from-cats:hover) .arrow:not(.from-cats),
+  .board:has(.node .from-pigeons:hover) .arrow:not(.from-pigeons),
+  .board:has(.node .from-mice:hover) .arrow:not(.from-mice),
+  .board:has(.node .from-ants:hover) .arrow:not(.from-ants) { opacity: 0.3; }
+}
+
+@media (width < 78rem) {
+  main { grid-template-columns: minmax(0, 1fr) 24rem; }
+  main > .scene { grid-column: 1 / -1; }
+  .web-panel { grid-area: 2 / 2; }
+}
+
+@media (width < 56rem) {
+  .page { padding-inline: 0.5rem; }
+  main { grid-template: none / minmax(0, 1fr); gap: 0.75rem; }
+  .sheet { padding-inline: 0.6rem; }
+  .web-panel { position: static; grid-area: auto; }
+  .web-panel .board { width: min(100%, 28rem); margin-inline: auto; }
+}
+
+@media (width < 40rem) {
+  .page > header hgroup { flex-basis: 100%; }
+  h1 { font-size: 1.55rem; }
+  .strip { justify-content: center; }
+}
+
+@media (prefers-reduced-motion: reduce) {
+  .page * { animation: none !important; transition: none !important; }
+}

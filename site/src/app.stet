@@ -27,8 +27,8 @@ view Page() {
     </header>
     <main>
       <Scene/>
-      <WebPanel key={game.current.square} on.move_on={@popup = :new_square}/>
       <FieldNotes/>
+      <WebPanel key={game.current.square} on.move_on={@popup = :new_square}/>
     </main>
   </div>
   <div class="light">

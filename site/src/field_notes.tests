@@ -27,7 +27,7 @@ test "the notebook checks the web as it's drawn" {
   expect tab.texts(css(".fit")) == ["Doesn't fit", "Doesn't fit", "Doesn't fit"]
   draw(tab, "mice", "cheese")
   expect tab.texts(css(".fit")) == ["Doesn't fit", "Doesn't fit", "Fits"]
-  expect tab.texts(css(".count[data-food=cheese] small")) == ["your web: 4"]
+  expect tab.texts(css(".count[data-food=cheese] small")) == ["yours: 4"]
 }
 
 test "a backward effect is pointed out at the dawn that shows it, and kept in the notebook" {

@@ -30,7 +30,8 @@ view Player(actor: Actor) {
     transform="translate({pose.at.x} {pose.at.y})"
     opacity={pose.opacity}
   >
-    <g transform="scale({pose.scale * pose.facing} {pose.scale})">
+    // The glow keeps a dark animal from being lost against the cobbles.
+    <g class="glowing" transform="scale({pose.scale * pose.facing} {pose.scale})">
       <Figure visitor={actor.visitor}/>
     </g>
     if actor.has_arrived and actor.visit is :scared(_) {

@@ -41,3 +41,10 @@
 .pile button:hover:enabled { background: #ffd978; }
 .pile button:disabled { opacity: 0.35; }
 small { text-align: center; font-size: 0.75rem; }
+
+@media (width < 28rem) {
+  .doors { gap: 1px; }
+  .doors button { font-size: 0.58rem; --portrait-size: 1.9rem; }
+  .piles { gap: 6px 2px; }
+  .pile { gap: 0; }
+}

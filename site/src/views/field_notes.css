@@ -1,7 +1,8 @@
-.notes { --background: var(--paper); --card: var(--paper); --border: #e6d9ba; --morsel-size: 1.05rem; }
+.notes { container-type: inline-size; --background: var(--paper); --card: var(--paper); --border: #e6d9ba; --morsel-size: 1.05rem; }
 .notes :global(tr) { --row-background: var(--paper); }
 .notes :global(th) { background: var(--paper); }
 .notes p { margin: 0; }
+h2 small { color: var(--muted-foreground); font-size: 0.9rem; font-style: italic; font-weight: 400; }
 .tag { font: 700 1.05rem var(--font-heading); }
 
 .count { display: inline-grid; justify-items: end; color: var(--muted-foreground); line-height: 1.15; }
@@ -11,3 +12,14 @@
 .fit { display: inline-flex; align-items: center; gap: 0.25rem; }
 
 .surprise { padding: 0.45rem 0.7rem; border-radius: 8px; background: #ffedb8; font-size: 0.9rem; }
+
+/* The table is squeezed to fit a phone, since its rows are only useful when they line up. */
+@container (width < 44rem) {
+  .notes :global(:is(th, td)) { padding-inline: 0.15rem; font-size: 0.72rem; }
+  .notes :global(th button) { margin: 0; padding-inline: 0; font-size: inherit; }
+  .notes :global(th svg), .count :global(.morsel) { display: none; }
+  .notes :global(.guest-list) { gap: 0; --portrait-size: clamp(0.9rem, 4.2cqw, 1.6rem); }
+  .count > span { gap: 0.15rem; align-items: baseline; }
+  .count small { font-size: 0.62rem; }
+  .fit > span { position: absolute; clip-path: inset(50%); width: 1px; overflow: hidden; }
+}

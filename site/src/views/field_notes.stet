@@ -42,20 +42,20 @@ fn line_for(at: Int, entry: Entry) -> Line {
 pub view FieldNotes() {
   live columns = [
     data_table.column("tag", "Cage"),
-    data_table.column("doors", "Open to", width: 200),
+    data_table.column("doors", "Open to"),
   ]
-    + Food.all.map(food => data_table.column(food.name, "{food.label} left"))
-    + [data_table.column("fits", "Your web")]
+    + Food.all.map(food => data_table.column(food.name, food.label))
+    + [data_table.column("fits", "Yours", numeric: true)]
   live table = data_table.table(@lines, line => line.tag, @columns)
 
   <section class="sheet notes light" aria-labelledby="notes-title">
-    <h2 id="notes-title">"Field notebook"</h2>
+    <h2 id="notes-title">"Field notebook " <small>"scraps left at dawn"</small></h2>
     if game.entries.is_empty() {
       <p class="muted">
         "Nothing yet. Each dawn's counts will be written here, and checked against your web as you draw it."
       </p>
     } else {
-      <data_table.Table table={@table} label="Counts at dawn">
+      <data_table.Table table={@table} label="Scraps left at dawn" cards={false}>
         view cell(line, field) {
           entry = game.entries.get(line.at) else return
           if Food.from_name(field) is some(food) {
@@ -65,9 +65,9 @@ pub view FieldNotes() {
           } else if field == "doors" {
             <GuestList cage={entry.cage}/>
           } else if line.fits {
-            <span class="fit success"><Icon name={icons.check}/>"Fits"</span>
+            <span class="fit success"><Icon name={icons.check}/><span>"Fits"</span></span>
           } else {
-            <span class="fit muted">"Doesn't fit"</span>
+            <span class="fit muted"><Icon name={icons.x}/><span>"Doesn't fit"</span></span>
           }
         }
       </data_table.Table>
@@ -82,10 +82,14 @@ view Count(entry: Entry, food: Food) {
   predicted = left_over(game.current.sketch, entry.cage, food)
 
   <span class="count" data-food={food.name}>
-    <span><Morsel food={food}/><b>"{entry.left(food)}"</b>" of {entry.cage.pile(food)}"</span>
+    <span>
+      <Morsel food={food}/>
+      <b>"{entry.left(food)}"</b>
+      <span>" of {entry.cage.pile(food)}"</span>
+    </span>
     // Before anything is drawn, nearly every count would have this note.
     if predicted != entry.left(food) and not game.current.sketch.links.is_empty() {
-      <small>"your web: {predicted}"</small>
+      <small>"yours: {predicted}"</small>
     }
   </span>
 }

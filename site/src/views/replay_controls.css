@@ -1,4 +1,4 @@
-input { flex: 1 1 9rem; width: auto; accent-color: #ffd978; }
+input { flex: 1 1 9rem; width: auto; }
 button.lamp { width: 2.7rem; padding: 0; border-radius: 50%; }
 .segmented { background: #1b1a33; }
 .segmented [aria-pressed="true"] { background: #ffd978; color: var(--ink); }

@@ -3,7 +3,8 @@
 @property --horizon { syntax: "<color>"; inherits: true; initial-value: #f59e6b; }
 
 .scene {
-  overflow: hidden;
+  overflow: clip;
+  outline: none;
   border-radius: var(--panel-radius);
   background: var(--ground) url(/cobbles.svg);
   transition: --zenith 0.9s, --horizon 0.9s, background-color 0.9s;
@@ -39,7 +40,7 @@
   --sun-depth: 0px;
 }
 
-.sky { position: relative; height: 12.5rem; background: linear-gradient(var(--zenith), var(--horizon) 75%); }
+.sky { position: relative; aspect-ratio: 900 / 206; background: linear-gradient(var(--zenith), var(--horizon) 75%); }
 h2 { position: absolute; top: 0.9rem; left: 1.2rem; margin: 0; color: #fff; font-size: 1.5rem; }
 
 .cages {
@@ -61,3 +62,13 @@ h2 { position: absolute; top: 0.9rem; left: 1.2rem; margin: 0; color: #fff; font
 .eyes g:nth-child(2) { animation-delay: 1s; }
 .eyes g:nth-child(3) { animation-delay: 1.4s; }
 @keyframes peek { 20%, 45%, 60%, 80% { opacity: 1; } 52% { opacity: 0; } }
+
+/* On a phone the cages are stacked, each with its card beside it. */
+@media (width < 50rem) {
+  .sky { height: 9.5rem; aspect-ratio: auto; }
+  h2 { font-size: 1.2rem; text-shadow: 0 1px 6px #0008; }
+  .cages { grid-template-columns: minmax(0, 1fr); gap: 0.6rem; margin-top: 0.6rem; padding: 0 0.5rem 0.6rem; }
+  .cage { grid-template: minmax(9.6rem, auto) / minmax(0, 2fr) minmax(13.2rem, 3fr); gap: 0.4rem; }
+  .cage > :global(.cage-picture) { align-self: center; }
+  .eyes { width: 38%; }
+}

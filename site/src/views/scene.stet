@@ -33,7 +33,7 @@ live sky = if playback.showing is some(replay) {
 }
 
 pub view Scene() {
-  <section id="square" class="scene at-{@sky.light.name}" aria-label="The square">
+  <section id="square" class="scene at-{@sky.light.name}" aria-label="The square" tabindex="-1">
     <div class="sky">
       <Skyline hour={@sky.hour}/>
       <h2>{@sky.heading}</h2>

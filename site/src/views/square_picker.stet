@@ -5,7 +5,7 @@ import ../rules/square { Place, Square, SquareNumber, max_number }
 
 table blurb(place: Place) -> Str {
   :village => "Simple diets, and a couple of scares."
-  :town    => "Wider diets, and scares that run in chains."
+  :town    => "Wider diets, and twice as many scares."
   :city    => "A tangle. One animal eats nothing, and is only known by whom it scares."
 }
 
