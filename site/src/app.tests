@@ -100,3 +100,12 @@ test "nothing spills off the side of a narrow screen" {
   present(tab)
   expect not tab.overflows_horizontally(css("html"))
 }
+
+test "clicking at random never breaks the page" {
+  set_time_limit(240s)
+  tab = open_tab("/")
+  tab.set_frame_rate(4)
+  pass_night(tab)
+  if each(false, true) { present(tab) }
+  tab.run_random_steps(60)
+}

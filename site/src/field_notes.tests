@@ -55,9 +55,12 @@ test "a cage that repeats an earlier one says so" {
 }
 
 test "the possible webs dwindle to one" {
+  set_time_limit(120s)
   tab = open_tab("/")
   expect tab.texts(css(".progress dd")) == ["915,502,500"]  // census.tests works this out.
   run_three_nights(tab)
   draw(tab, "mice", "cheese")
   expect tab.texts(css(".progress dd")) == ["1", "2 of 9"]
+  tab.click("Set up night 4")
+  expect tab.has_text(css(".strip p"), "allows only one web")
 }

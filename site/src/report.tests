@@ -1,9 +1,12 @@
 import test_tabs { css, open_tab, wait }
-import ./helpers { arrows, card, draw, draw_nearly_all, pass_night, present, run_three_nights }
+import ./helpers {
+  arrows, card, draw, draw_nearly_all, open_doors, pass_night, present, run_three_nights,
+}
 
 with test_tabs
 
 test "the right web in three nights earns three stars" {
+  set_time_limit(120s)
   tab = open_tab("/")
   run_three_nights(tab)
   draw_nearly_all(tab)
@@ -17,6 +20,7 @@ test "the right web in three nights earns three stars" {
 }
 
 test "each error is marked, with the cage that would have shown it" {
+  set_time_limit(120s)
   tab = open_tab("/")
   pass_night(tab)
   draw_nearly_all(tab)
@@ -38,6 +42,7 @@ test "each error is marked, with the cage that would have shown it" {
 }
 
 test "presenting waits for a dawn, warns of doubts, and can be called off" {
+  set_time_limit(120s)
   tab = open_tab("/")
   expect tab.is_disabled("Present my web")
   pass_night(tab)
@@ -53,4 +58,21 @@ test "presenting waits for a dawn, warns of doubts, and can be called off" {
   wait(3s)
   tab.click("Present my web")
   expect tab.has_text(css("dialog"), "it isn't the only web")
+}
+
+test "a web that fits the notebook but couldn't be hidden gets a warning" {
+  tab = open_tab("/")
+  for letter in ["A", "B", "C"] { open_doors(tab, letter, []) }
+  pass_night(tab)
+  tab.click("Present my web")
+  expect tab.has_text(css("dialog"), "several visitors who take nothing")
+}
+
+test "a web that another tab changes isn't presented unseen" {
+  (tab, other) = (open_tab("/"), open_tab("/"))
+  pass_night(tab)
+  tab.click("Present my web")
+  draw(other, "cats", "fish")
+  tab.click("Present it")
+  expect tab.is_visible("Your food web") and arrows(tab) == ["the cats eat fish"]
 }

@@ -3,6 +3,7 @@
 // There are a billion webs, which is too many to try one by one. But once the scares are chosen,
 // the guests in each cage are known, and each food's takers can be chosen by themselves.
 import ./cast { Food, Visitor, subsets }
+import ./evidence { FairWeb }
 import ./night { guests }
 import ./notebook { Entry }
 import ./web { Web, possible_scares }
@@ -18,8 +19,12 @@ const appetites: List<Int> =
 
 fn group_of(visitors: [Visitor]) -> Group { visitors.sum(visitor => 1 << Int(visitor)) }
 
-// Counts the webs that would have given these counts, and that keep the two rules which the player
-// is told: every link can be found, and at most one visitor takes nothing.
+// The two rules that the player is told about every hidden web.
+pub fn could_be_hidden(guess: Web) -> Bool {
+  FairWeb(guess).web == guess and Visitor.all.count(visitor => guess.takes_nothing(visitor)) <= 1
+}
+
+// Counts the webs that could be hidden, and would have given these counts.
 pub fn count_fitting_webs(entries: [Entry]) -> Int {
   subsets(possible_scares).sum(links => count_with_scares(Web { links }, entries))
 }

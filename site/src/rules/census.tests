@@ -1,5 +1,4 @@
 import ./cage { Cage }
-import ./evidence { FairWeb }
 import ./night { left_over }
 import ./square { Place, Square }
 import ./web { Link }
@@ -51,4 +50,11 @@ test "an empty notebook rules out no web" {
   }
 
   expect count_fitting_webs([]) == expected
+}
+
+test "a web with a link that no cage would show couldn't be hidden" {
+  fed = Web { links: [Visitor.sweeper, :cats, :pigeons, :mice].map(it => Link.takes(it, :bread)) }
+  expect could_be_hidden(fed) and could_be_hidden(fed.plus(:scares(:cats, :mice)))
+  expect not could_be_hidden(fed.plus(:scares(:cats, :ants)))
+  expect not could_be_hidden(fed.without(:takes(:cats, :bread)))
 }

@@ -4,13 +4,15 @@ import ../game
 import ../rules/study { Study }
 import ../words
 
-fn advice(current: Study) -> Str {
+fn advice(current: Study, is_settled: Bool) -> Str {
   match current.phase {
     :dusk if current.nights.is_empty() => "The market has closed. Who comes for the scraps? Choose who may enter each cage, or try these three as they stand."
+    _ if not current.has_nights_left() =>
+      "That was the last night. Finish your web, and present it."
+    _ if is_settled =>
+      "Your notebook now allows only one web. Can you draw it without another night?"
     :dusk => "Change the doors and the piles. A visitor alone shows what it takes, and company shows who scares it."
-    _ if current.has_nights_left() =>
-      "Count the leftovers, and draw what they tell you in your web."
-    _ => "That was the last night. Finish your web, and present it."
+    _ => "Count the leftovers, and draw what they tell you in your web."
   }
 }
 
@@ -26,7 +28,7 @@ pub view NextStep() {
         <b>"Backward! "</b>
         "{words.backward(surprise)} Who was freed to feast?"
       } else {
-        {advice(game.current)}
+        {advice(game.current, game.fitting_webs == 1)}
       }
     </p>
     if game.current.has_nights_left() {

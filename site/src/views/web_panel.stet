@@ -2,6 +2,7 @@
 import widgets/dialog
 import ../game
 import ../playback
+import ../rules/census { could_be_hidden }
 import ./board { Board }
 import ./report { Report }
 
@@ -11,6 +12,8 @@ live is_ready = game.current.can_present() and not game.is_dark
 fn doubts() -> Str {
   if @fitting < game.entries.size {
     "It doesn't fit every cage in your notebook yet."
+  } else if not could_be_hidden(game.current.sketch) {
+    "It fits your notebook, but it has a link that no cage could show, or several visitors who take nothing."
   } else if game.fitting_webs > 1 {
     "It fits your notebook, but it isn't the only web that does."
   } else {
@@ -22,14 +25,16 @@ action ask_to_present() {
   skip if running
 
   detail = "{doubts()} Presenting it ends the study, and shows what really happened."
-  if await dialog.confirm(
+  asked_about = copy game.current
+  is_sure = await dialog.confirm(
     "Present this web?",
     detail: detail,
     accept: "Present it",
     decline: "Not yet",
-  ) {
-    game.present()
-  }
+  )
+
+  // Another tab may have changed the study while the question was open.
+  if is_sure and game.current == asked_about { game.present() }
 }
 
 pub view WebPanel(on.move_on) {
