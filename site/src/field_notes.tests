@@ -64,3 +64,13 @@ test "the possible webs dwindle to one" {
   tab.click("Set up night 4")
   expect tab.has_text(css(".strip p"), "allows only one web")
 }
+
+test "a row fades the visitors who were shut out, and the rows sort by a count" {
+  tab = open_tab("/")
+  pass_night(tab)
+  expect tab.count(css(".notes .shut-out")) == 5
+  expect tab.count(css(".notes tr:nth-child(2) .shut-out:nth-child(2)")) == 1
+  tab.click(css(".notes th button", text: "Cheese"))
+  expect tab.texts(css(".notes .tag")) == ["1B", "1A", "1C"]
+  expect tab.texts(css(".count[data-food=cheese] b")) == ["2", "4", "4"]
+}

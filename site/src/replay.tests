@@ -40,6 +40,9 @@ test "a presented study replays what really happened" {
     and tab.count(css("[data-spot=c] .actor")) == 1
   expect tab.count(css(".threat")) == 2 and tab.count(css(".mismatch")) == 0
 
+  // The cats' door is at 83, and the mice stand 19 to each side of 177.
+  expect tab.attribute(css("[data-spot=a] .threat"), "d") == "M83 189 Q83 216 158 216"
+
   tab.click("My web")
   wait(15s)
   expect tab.texts(css(".tally"))[0] == "0 eaten + 0 swept + 24 left = 24"

@@ -76,3 +76,18 @@ test "a web that another tab changes isn't presented unseen" {
   tab.click("Present it")
   expect tab.is_visible("Your food web") and arrows(tab) == ["the cats eat fish"]
 }
+
+test "a fourth night costs a star" {
+  set_time_limit(120s)
+  tab = open_tab("/")
+  for night in 2..=4 {
+    pass_night(tab)
+    tab.click("Set up night {night}")
+  }
+
+  pass_night(tab)
+  draw_nearly_all(tab)
+  draw(tab, "mice", "ants")
+  present(tab)
+  expect tab.attribute(css(".web-panel .stars"), "aria-label") == "2 of 3 stars"
+}
