@@ -1,4 +1,4 @@
-.doors { display: grid; grid-template-columns: repeat(5, minmax(0, 1fr)); gap: 3px; }
+.doors { display: grid; grid-template-columns: 1.15fr 0.95fr 1.08fr 0.95fr 0.95fr; gap: 3px; }
 
 .doors button {
   display: grid;
