@@ -1,4 +1,14 @@
-import test_tabs { BrowserTab, css, wait }
+import json
+import test_tabs { BrowserTab, css, open_blank_tab, wait }
+import ./rules/study { Study }
+
+// Opens the page in a browser that has this study saved.
+pub fn open_study(saved: Study, browser: Str = "tab") -> BrowserTab {
+  tab = open_blank_tab(browser: browser)
+  tab.store(:local, "study", json.encode(saved))
+  tab.visit("/")
+  tab
+}
 
 pub fn pass_night(tab: BrowserTab) {
   tab.click("Let night fall")

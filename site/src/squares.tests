@@ -1,5 +1,8 @@
 import test_tabs { css, open_tab, wait }
-import ./helpers { arrows, draw, pass_night, present }
+import ./helpers { arrows, draw, open_study, pass_night, present }
+import ./rules/square { Place, Square }
+import ./rules/study { Study }
+import ./words
 
 with test_tabs
 
@@ -20,6 +23,17 @@ test "a new square starts afresh, with a web of its own" {
   // The mice here eat cheese and apple.
   pass_night(tab)
   expect tab.texts(css("[data-spot=c] .counts b")) == ["6", "4", "6", "4"]
+}
+
+// rules/square.tests pins the webs in native code, and the page makes them in JavaScript.
+test "the browser makes the same web for a square as the other tests do" {
+  set_time_limit(120s)
+  square = Square { place: each(Place.all), number: each(1, 999) }
+  var study = Study(square)
+  study.pass_night()
+  study.present()
+  tab = open_study(study)
+  expect arrows(tab, ".missed") == square.hidden_web().web.links.map(words.clause)
 }
 
 test "the picker refuses a bad number, and warns before it throws a study away" {

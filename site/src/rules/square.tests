@@ -1,3 +1,7 @@
+import codec
+import sha256
+import ./web { possible_links }
+
 fn taken(web: Web, open_to: [Visitor], food: Food) -> Int {
   6 - left_over(web, Cage(open_to), food)
 }
@@ -55,4 +59,28 @@ test "a square's number always gives the same web" {
     :takes(:pigeons, :bread), :takes(:mice, :cheese), :takes(:ants, :apple),
     :takes(:pigeons, :cheese), :takes(:sweeper, :fish), :takes(:ants, :bread),
   ]
+}
+
+// A digest of which links each of a kind's 999 squares has.
+fn fingerprint(place: Place) -> Text {
+  rows = List.filled_by(999, at => {
+    hidden = Square { place, number: at + 1 }.hidden_web().web
+    possible_links.map(link => if hidden.has(link) { "1" } else { "0" }).join("")
+  })
+
+  codec.hex(sha256.sha256(rows.join("\n")))
+}
+
+// These were recorded from the first version of the page. If one differs, mend the generator, since
+// a new digest would change the answers of saved games.
+table recorded_fingerprint(place: Place) -> Str {
+  :village => "ef322511df62ec739e1c7bbe4106b938a463e955412d63aa53eea288003949c1"
+  :town    => "68d0806fc0466a3b1809566a617649838fafcedd619c12dff887c4e8f8f665f0"
+  :city    => "0b3f21eaae9004f075ba70c73c78eba160b8bdea44d86847663c604d2e14c1fb"
+}
+
+test "every square has the web that it has always had" {
+  set_time_limit(120s)
+  place = each(Place.all)
+  expect fingerprint(place) == recorded_fingerprint(place)
 }
