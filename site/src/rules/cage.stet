@@ -31,13 +31,27 @@ pub fn Cage.toggle_door(edit self, visitor: Visitor) {
 }
 
 pub fn Cage.has_room_for(self, food: Food) -> Bool {
+  claim result == (@pile(food) < 12 and Food.all.sum(it => @pile(it)) < 24)
+
   @pile(food) < max_pile and @scraps() < max_scraps
 }
 
 pub fn Cage.add_scrap(edit self, food: Food) {
+  claim every other: Food {
+    @pile(other) == old @pile(other) + Int(other == food and old @has_room_for(food))
+  }
+
+  claim @open_to == old @open_to
+
   if @has_room_for(food) { @piles[Int(food)] += 1 }
 }
 
 pub fn Cage.remove_scrap(edit self, food: Food) {
+  claim every other: Food {
+    @pile(other) == max(0, old @pile(other) - Int(other == food))
+  }
+
+  claim @open_to == old @open_to
+
   if @pile(food) > 0 { @piles[Int(food)] -= 1 }
 }

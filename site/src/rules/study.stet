@@ -34,23 +34,44 @@ pub type Study {
 }
   claim if @phase == :dusk { @nights.size < max_nights } else { 1 <= @nights.size <= max_nights }
   claim every link in @sketch.links { link.is_possible() }
+  claim every method { follows(old self, self) }
 
 pub Study is Json
 
+// What no move may do, even one that's added later.
+spec fn follows(before: Study, after: Study) -> Bool {
+  after.square == before.square
+    // A night that has passed is never changed or given back, and a new one is the one planned.
+    and (after.nights == before.nights
+      or (before.phase == :dusk and after.nights == before.nights + [before.plan]))
+    and (before.phase == :dusk or after.plan == before.plan)
+    // Nothing can be mended once the answer has been seen.
+    and (before.phase != :presented or after == before)
+}
+
 // The cages start as a worked example: a control, the same without the cats, and the mice alone.
 pub fn Study.new(square: Square) -> Study {
+  claim result.square == square and result.phase == :dusk
+  claim result.nights.is_empty() and result.sketch.links.is_empty()
+
   cages = [Cage(Visitor.all), Cage([:sweeper, :pigeons, :mice, :ants]), Cage([:mice])]
   Study { square, phase: :dusk, plan: Night { cages }, nights: [], sketch: Web {} }
 }
 
 pub fn Study.set_cage(edit self, spot: Spot, cage: Cage) {
-  claim @nights == old @nights
+  claim identical(self, Study { ..old self, plan: @plan })
+  claim every other: Spot {
+    @plan.cage(other)
+      == if @phase == :dusk and other == spot { cage } else { old @plan.cage(other) }
+  }
 
   if @phase == :dusk { @plan.cages[Int(spot)] = cage }
 }
 
 pub fn Study.pass_night(edit self) {
   claim @nights == if old @phase == :dusk { old @nights + [old @plan] } else { old @nights }
+  claim @phase == if old @phase == :dusk { :dawn } else { old @phase }
+  claim @plan == old @plan and @sketch == old @sketch
 
   if @phase != :dusk { return }
   @nights.push(@plan)
@@ -60,6 +81,9 @@ pub fn Study.pass_night(edit self) {
 pub fn Study.has_nights_left(self) -> Bool { @nights.size < max_nights }
 
 pub fn Study.begin_evening(edit self) {
+  claim identical(self, Study { ..old self, phase: @phase })
+  claim @phase == if old @phase == :dawn and @nights.size < 5 { :dusk } else { old @phase }
+
   if @phase == :dawn and @has_nights_left() { @phase = :dusk }
 }
 
@@ -67,6 +91,14 @@ pub fn Study.begin_evening(edit self) {
 pub fn Study.toggle_link(edit self, link: Link) {
   // The drawing can't be mended once the answer has been seen.
   claim if old @phase == :presented { identical(self, old self) }
+  claim identical(self, Study { ..old self, sketch: @sketch })
+  claim if @phase != :presented and link.is_possible() {
+    every other: Link {
+      @sketch.has(other) == (old @sketch.has(other) != (other == link))
+    }
+  } else {
+    @sketch == old @sketch
+  }
 
   if @phase == :presented or not link.is_possible() { return }
   @sketch = if @sketch.has(link) { @sketch.without(link) } else { @sketch.plus(link) }
@@ -75,5 +107,8 @@ pub fn Study.toggle_link(edit self, link: Link) {
 pub fn Study.can_present(self) -> Bool { @phase != :presented and not @nights.is_empty() }
 
 pub fn Study.present(edit self) {
+  claim identical(self, Study { ..old self, phase: @phase })
+  claim @phase == if @nights.is_empty() { :dusk } else { :presented }
+
   if @can_present() { @phase = :presented }
 }

@@ -30,6 +30,17 @@ test "a web can't be presented before the first night" {
   expect study.phase == :dusk
 }
 
+test "the cages can't be changed at dawn" {
+  var study = Study(green)
+  study.pass_night()
+  study.set_cage(:a, Cage([:ants]))
+  study.begin_evening()
+  expect study.plan == Study(green).plan
+
+  study.set_cage(:b, Cage([:ants]))
+  expect study.plan.cages == [Cage(Visitor.all), Cage([:ants]), Cage([:mice])]
+}
+
 type Move = set(Spot, Cage) | pass_night | begin_evening | toggle(Link) | present
 
 fn make(edit study: Study, move: Move) {

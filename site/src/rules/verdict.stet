@@ -31,4 +31,13 @@ pub table stars(errors: Int, nights: Int) -> Int {
   _ | _     => 0
 }
 
+// The stars are as the help promises, and a web with any error gets none.
+pub proof fn stars_are_earned(sketch: Web, hidden: Web, nights: Int) {
+  require 1 <= nights <= 5
+
+  spec is_exact = every link: Link { sketch.has(link) == hidden.has(link) }
+  claim stars(judge(sketch, hidden).errors(), nights)
+    == if is_exact { min(3, 6 - nights) } else { 0 }
+}
+
 expect [2, 3, 4, 5].map(nights => stars(0, nights)) == [3, 3, 2, 1] and stars(1, 2) == 0
