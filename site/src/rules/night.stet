@@ -3,10 +3,15 @@ import ./cage { Cage, PileSize }
 import ./cast { Food, Visitor }
 import ./web { Link, Web }
 
+part proofs/night
+
 pub type Fate = eaten(Visitor) | swept | left
 
 // What becomes of a scrap that this visitor takes.
 pub fn fate_with(taker: Visitor) -> Fate {
+  claim result != :left and (result == :swept) == (taker == :sweeper)
+  claim if result is :eaten(eater) { eater == taker }
+
   if taker == :sweeper { :swept } else { :eaten(taker) }
 }
 
@@ -31,12 +36,39 @@ pub fn guests(web: Web, cage: Cage) -> List<Visitor> {
 }
 
 pub fn takers(web: Web, cage: Cage, food: Food) -> List<Visitor> {
+  claim is_in_order(result)
+
   guests(web, cage).filter(guest => web.has(:takes(guest, food)))
+}
+
+// How much a visitor would take of a pile that had enough for everyone.
+pub spec fn wanted(web: Web, cage: Cage, food: Food, visitor: Visitor) -> Int {
+  opaque
+
+  claim result == 0 or result == visitor.helping
+
+  if guests(web, cage).has(visitor) and web.has(:takes(visitor, food)) {
+    visitor.helping
+  } else {
+    0
+  }
+}
+
+// First come, first served: a visitor gets what it wants, out of what the earlier ones didn't want.
+pub spec fn share(web: Web, cage: Cage, food: Food, visitor: Visitor) -> Int {
+  ahead =
+    Visitor.all.sum(it => if Int(it) < Int(visitor) { wanted(web, cage, food, it) } else { 0 })
+  min(wanted(web, cage, food, visitor), max(0, cage.pile(food) - ahead))
 }
 
 // Each taker in turn has a helping, or as much as remains.
 fn share_out(size: PileSize, queue: [Visitor]) -> List<Fate> {
+  proved require is_in_order(queue)
   claim result.size == size
+  claim every visitor: Visitor {
+    result.count(fate => fate == fate_with(visitor)) == served(size, queue, visitor)
+  }
+
   claim result.count(fate => fate == :left) == max(0, size - queue.sum(taker => taker.helping))
   claim every fate in result {
     fate == :left or any taker in queue { fate == fate_with(taker) }
@@ -45,6 +77,15 @@ fn share_out(size: PileSize, queue: [Visitor]) -> List<Fate> {
   var fates = List<Fate>()
   for at, taker in queue {
     invariant fates.size == min(size, queue[..at].sum(it => it.helping)) and not fates.has(:left)
+    invariant every visitor: Visitor {
+      fates.count(fate => fate == fate_with(visitor)) == served(size, queue[..at], visitor)
+    }
+
+    prove not queue[..at].has(taker)
+    prove helpings_before(queue[..at], taker) == queue[..at].sum(it => it.helping)
+    prove every visitor in queue[..at + 1] {
+      helpings_before(queue[..at + 1], visitor) == helpings_before(queue[..at], visitor)
+    }
 
     fates.grow_by(min(taker.helping, size - fates.size), fate_with(taker))
   }
@@ -67,13 +108,22 @@ pub fn fates(web: Web, cage: Cage, food: Food) -> List<Fate> {
     }
   }
 
+  // Each visitor gets just its share.
+  claim every visitor: Visitor {
+    result.count(fate => fate == fate_with(visitor)) == share(web, cage, food, visitor)
+  } by {
+    served_a_share(web, cage, food, visitor)
+  }
+
   share_out(cage.pile(food), takers(web, cage, food))
 }
 
 // The count at dawn, which is all that the ecologist gets to see.
 pub fn left_over(web: Web, cage: Cage, food: Food) -> Size {
   claim result == max(0, cage.pile(food) - takers(web, cage, food).sum(taker => taker.helping))
+  claim result == max(0, cage.pile(food) - Visitor.all.sum(it => wanted(web, cage, food, it)))
 
+  proof takers_are_those_who_want(web, cage, food, taker => taker.helping)
   fates(web, cage, food).count(fate => fate == :left)
 }
 
