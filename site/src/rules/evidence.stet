@@ -1,8 +1,10 @@
 // Which links an experiment can show, and the webs that have no others.
 import ./cage { Cage, PileSize, max_pile }
 import ./cast { Food, Visitor, subsets }
-import ./night { left_over }
+import ./night { left_over, only_doors_decide }
 import ./web { Link, Web }
+
+part proofs/evidence
 
 // A cage, and the pile in it to watch.
 pub data Trial { cage: Cage, food: Food }
@@ -21,9 +23,19 @@ fn trial_of(open_to: [Visitor], food: Food) -> Trial {
 
 pub fn Trial.count(self, web: Web) -> Size { left_over(web, @cage, @food) }
 
+// Whether two webs give the same counts in every cage that could be set.
+pub spec fn look_alike(web: Web, other: Web) -> Bool {
+  every cage: Cage {
+    every food: Food { left_over(web, cage, food) == left_over(other, cage, food) }
+  }
+}
+
 // The simplest experiment whose count at dawn depends on which of two webs is the true one.
 pub fn tell_apart(web: Web, other: Web) -> Trial? {
   claim if result is some(trial) { trial.count(web) != trial.count(other) }
+  claim (result is none) == look_alike(web, other) by {
+    if result is none { trials_are_enough(web, other) }
+  }
 
   trials.first_where(trial => trial.count(web) != trial.count(other))
 }
@@ -35,13 +47,24 @@ pub type FairWeb { pub readonly web: Web }
     any trial: Trial { trial.count(@web) != trial.count(@web.without(link)) }
   }
 
+pub spec fn is_fair(web: Web) -> Bool {
+  every link in web.links { not look_alike(web, web.without(link)) }
+}
+
 // Drops the links that no experiment would miss. They go one at a time, since two links can each
 // cover for the other.
 pub fn FairWeb.new(draft: Web) -> FairWeb {
   claim every link in result.web.links { draft.has(link) }
 
+  // No link that matters is dropped.
+  claim look_alike(result.web, draft)
+  claim (result.web == draft) == is_fair(draft)
+
   var web = draft
   loop {
+    invariant look_alike(web, draft)
+    invariant web == draft or (web.links.size < draft.links.size and not is_fair(draft))
+
     idle = web.links.first_where(link => tell_apart(web, web.without(link)) is none)
       else return FairWeb { web }
     web = web.without(idle)

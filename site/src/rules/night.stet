@@ -81,7 +81,6 @@ fn share_out(size: PileSize, queue: [Visitor]) -> List<Fate> {
       fates.count(fate => fate == fate_with(visitor)) == served(size, queue[..at], visitor)
     }
 
-    prove not queue[..at].has(taker)
     prove helpings_before(queue[..at], taker) == queue[..at].sum(it => it.helping)
     prove every visitor in queue[..at + 1] {
       helpings_before(queue[..at + 1], visitor) == helpings_before(queue[..at], visitor)
@@ -151,4 +150,12 @@ pub proof fn shut_out_means_no_effect(
   prove every visitor: Visitor { inside.has(visitor) == guests(other, cage).has(visitor) }
   prove inside == guests(other, cage)
   proof filter_same(inside, it => web.has(:takes(it, food)), it => other.has(:takes(it, food)))
+}
+
+// How much is wanted of a pile depends on the doors alone.
+pub proof fn only_doors_decide(web: Web, cage: Cage, other: Cage, food: Food) {
+  require every it: Visitor { cage.admits(it) == other.admits(it) }
+  claim every it: Visitor { wanted(web, cage, food, it) == wanted(web, other, food, it) }
+
+  prove every it: Visitor { guests(web, cage).has(it) == guests(web, other).has(it) }
 }

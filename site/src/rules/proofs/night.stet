@@ -28,11 +28,6 @@ proof fn takers_are_those_who_want(web: Web, cage: Cage, food: Food, weight: fn(
   spec queue = takers(web, cage, food)
   prove every it: Visitor { (wanted(web, cage, food, it) > 0) == queue.has(it) }
   sum_in_order(queue, weight)
-  sum_same(
-    Visitor.all,
-    it => if queue.has(it) { weight(it) } else { 0 },
-    it => if wanted(web, cage, food, it) > 0 { weight(it) } else { 0 },
-  )
 }
 
 proof fn sum_in_order(queue: [Visitor], weight: fn(Visitor) -> Int) {
@@ -42,7 +37,6 @@ proof fn sum_in_order(queue: [Visitor], weight: fn(Visitor) -> Int) {
   if queue.last() is some(last) {
     spec rest = queue[..queue.size - 1]
     sum_in_order(rest, weight)
-    prove not rest.has(last)
     prove every it: Visitor { queue.has(it) == (rest.has(it) or it == last) }
     sum_differs_at(
       Visitor.all,
@@ -57,7 +51,5 @@ proof fn served_a_share(web: Web, cage: Cage, food: Food, visitor: Visitor) {
   claim served(cage.pile(food), takers(web, cage, food), visitor) == share(web, cage, food, visitor)
 
   takers_are_those_who_want(web, cage, food, it => helping_if_before(it, visitor))
-  prove helpings_before(takers(web, cage, food), visitor)
-    == Visitor.all.sum(it => if Int(it) < Int(visitor) { wanted(web, cage, food, it) } else { 0 })
   prove takers(web, cage, food).has(visitor) == (wanted(web, cage, food, visitor) > 0)
 }
