@@ -3,7 +3,7 @@
 // There are a billion webs, which is too many to try one by one. But once the scares are chosen,
 // the guests in each cage are known, and each food's takers can be chosen by themselves.
 import ./cast { Food, Visitor, subsets }
-import ./evidence { FairWeb }
+import ./evidence { FairWeb, is_fair }
 import ./night { guests }
 import ./notebook { Entry }
 import ./web { Web, possible_scares }
@@ -21,6 +21,8 @@ fn group_of(visitors: [Visitor]) -> Group { visitors.sum(visitor => 1 << Int(vis
 
 // The two rules that the player is told about every hidden web.
 pub fn could_be_hidden(guess: Web) -> Bool {
+  claim result == (is_fair(guess) and guess.has_at_most_one_loiterer())
+
   FairWeb(guess).web == guess and Visitor.all.count(visitor => guess.takes_nothing(visitor)) <= 1
 }
 

@@ -1,7 +1,7 @@
 // Which links an experiment can show, and the webs that have no others.
 import ./cage { Cage, PileSize, max_pile }
 import ./cast { Food, Visitor, subsets }
-import ./night { left_over, only_doors_decide }
+import ./night { guests, left_over, only_doors_decide }
 import ./web { Link, Web }
 
 part proofs/evidence
@@ -46,6 +46,7 @@ pub type FairWeb { pub readonly web: Web }
   claim every link in @web.links {
     any trial: Trial { trial.count(@web) != trial.count(@web.without(link)) }
   }
+  claim is_fair(@web)
 
 pub spec fn is_fair(web: Web) -> Bool {
   every link in web.links { not look_alike(web, web.without(link)) }
@@ -68,5 +69,18 @@ pub fn FairWeb.new(draft: Web) -> FairWeb {
     idle = web.links.first_where(link => tell_apart(web, web.without(link)) is none)
       else return FairWeb { web }
     web = web.without(idle)
+  }
+}
+
+// A visitor who is alone in a cage shows all that it takes.
+pub proof fn diets_always_show(web: Web, other: Web) {
+  require look_alike(web, other)
+  claim every visitor: Visitor {
+    every food: Food {
+      web.has(:takes(visitor, food)) == other.has(:takes(visitor, food))
+    }
+  } by {
+    alone_in_a_cage(web, visitor, food)
+    alone_in_a_cage(other, visitor, food)
   }
 }

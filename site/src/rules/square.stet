@@ -3,7 +3,8 @@ import json { Json }
 import random { Rng }
 import ./cage { Cage }
 import ./cast { Food, Visitor }
-import ./evidence { FairWeb }
+import ./census { could_be_hidden }
+import ./evidence { FairWeb, diets_always_show }
 import ./night { left_over }
 import ./web { Link, Web, possible_diets, possible_scares }
 
@@ -25,16 +26,43 @@ pub Square is Json
 
 pub fn Square.title(self) -> Text { "{@place.label} no. {@number}" }
 
+// With every door open, shutting one visitor out leaves less of some food, and not more.
+spec fn has_backward_effect(web: Web) -> Bool {
+  any outsider: Visitor {
+    any food: Food {
+      left_over(web, Cage(Visitor.all.filter(it => it != outsider)), food)
+        < left_over(web, Cage(Visitor.all), food)
+    }
+  }
+}
+
 // Saved games and friends' numbers rely on this giving the same web for good.
 pub fn Square.hidden_web(self) -> FairWeb {
+  claim has_backward_effect(result.web)
+  claim every food: Food {
+    any visitor: Visitor { result.web.has(:takes(visitor, food)) }
+  }
+
+  claim every visitor: Visitor {
+    any link in result.web.links { link.involves(visitor) }
+  }
+
+  // The player is told this, and the count of possible webs relies on it.
+  claim could_be_hidden(result.web)
+
   var rng = random.stream(@number, Int(@place))
   loop {
-    fair = FairWeb(draft_web(@place, edit rng))
+    draft = draft_web(@place, edit rng)
+    fair = FairWeb(draft)
+    proof diets_always_show(fair.web, draft)
+    prove every it: Visitor { fair.web.takes_nothing(it) == draft.takes_nothing(it) }
     if is_worth_studying(fair.web) { return fair }
   }
 }
 
 fn draft_web(place: Place, edit rng: Rng) -> Web {
+  claim result.has_at_most_one_loiterer()
+
   loiterer: Visitor? = if place.has_loiterer {
     rng.choice([Visitor.cats, :pigeons, :mice])
   } else {
@@ -42,7 +70,9 @@ fn draft_web(place: Place, edit rng: Rng) -> Web {
   }
 
   var web = Web { links: rng.sample(possible_scares, place.scares) }
-  for visitor in Visitor.all {
+  for at, visitor in Visitor.all {
+    invariant every it: Visitor { Int(it) >= at or it == loiterer or not web.takes_nothing(it) }
+
     if visitor != loiterer {
       web = web.plus(:takes(visitor, Food.all[rng.below(Food.all.size)]))
     }
@@ -51,7 +81,11 @@ fn draft_web(place: Place, edit rng: Rng) -> Web {
   spare = possible_diets.filter(
     link => not web.has(link) and not (loiterer is some(it) and link.involves(it))
   )
-  Web { links: web.links + rng.sample(spare, place.extra_diets) }
+  spec fed = web
+  draft = Web { links: web.links + rng.sample(spare, place.extra_diets) }
+  prove every link: Link { not fed.has(link) or draft.has(link) }
+  prove every it: Visitor { it == loiterer or not draft.takes_nothing(it) }
+  draft
 }
 
 fn is_worth_studying(web: Web) -> Bool {

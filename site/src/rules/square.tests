@@ -40,6 +40,19 @@ fn doors_to_test(found: Web, bully: Visitor, victim: Visitor) -> List<Visitor> {
   [bully, victim, go_between else victim]
 }
 
+// A proof says nothing of a call that never ends, so this also shows that each square gets made.
+test "every square has an effect that runs backward" {
+  set_time_limit(120s)
+  place = each(Place.all)
+  for number in 1..=max_number {
+    hidden = Square { place, number }.hidden_web().web
+    expect Visitor.all.any(outsider => {
+      others = Visitor.all.filter(it => it != outsider)
+      Food.all.any(food => taken(hidden, others, food) > taken(hidden, Visitor.all, food))
+    })
+  }
+}
+
 test "fifteen cages are enough to find every square's web" {
   set_time_limit(120s)
   place = each(Place.all)

@@ -45,7 +45,18 @@ pub fn Web.plus(self, link: Link) -> Web {
 }
 
 pub fn Web.takes_nothing(self, visitor: Visitor) -> Bool {
+  claim result == every food: Food { not @has(:takes(visitor, food)) }
+
   not Food.all.any(food => @has(:takes(visitor, food)))
+}
+
+// A loiterer is a visitor who takes nothing.
+pub spec fn Web.has_at_most_one_loiterer(self) -> Bool {
+  every one: Visitor {
+    every other: Visitor {
+      one == other or not (@takes_nothing(one) and @takes_nothing(other))
+    }
+  }
 }
 
 pub const possible_diets: List<Link> =

@@ -41,3 +41,9 @@ proof fn trials_are_enough(web: Web, other: Web) {
     }
   }
 }
+
+proof fn alone_in_a_cage(web: Web, visitor: Visitor, food: Food) {
+  claim (left_over(web, Cage([visitor]), food) < 6) == web.has(:takes(visitor, food))
+
+  prove every it: Visitor { guests(web, Cage([visitor])).has(it) == (it == visitor) }
+}
