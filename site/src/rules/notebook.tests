@@ -26,3 +26,23 @@ test "a surprise always means that the outsider scares someone" (
     expect Visitor.all.any(victim => hidden.has(:scares(surprise.outsider, victim)))
   }
 }
+
+test "a cage is a repeat only if each pile is the same, however its doors were listed" {
+  entries = write_up(hunt, [Night { cages: [Cage([:mice]), Cage([:cats, :mice]), Cage([:mice])] }])
+  expect find_repeat(entries, Cage([:mice]))?.tag() == "1A"
+  expect find_repeat(entries, Cage([:mice, :cats]))?.tag() == "1B"
+  expect find_repeat(entries, Cage([:cats])) is none
+  expect find_repeat(entries, Cage { open_to: [:mice], piles: [5, 7, 6, 6] }) is none
+}
+
+test "each backward effect is noted, for the first night on which it could be seen" {
+  hidden = hunt.plus(:takes(:mice, :apple)).plus(:scares(:pigeons, :mice))
+  nights = [
+    Night { cages: [Cage([:cats, :mice, :ants]), Cage([:mice]), Cage([])] },
+    Night { cages: [Cage([:cats, :mice]), Cage([]), Cage([])] },
+    Night { cages: [Cage([:mice, :ants]), Cage([:pigeons, :mice]), Cage([])] },
+  ]
+  noted = surprises(write_up(hidden, nights))
+  expect noted.map(it => "{it.outsider.name} {it.food.name} {it.open.tag()} {it.fenced.tag()}")
+    == ["cats cheese 2A 1B", "cats apple 2A 1B", "pigeons cheese 3B 1B", "pigeons apple 3B 1B"]
+}
