@@ -3,13 +3,17 @@ import ./night { left_over }
 import ./square { Place, Square }
 import ./web { Link }
 
-fn observe(hidden: Web, doors: [List<Visitor>]) -> List<Entry> {
-  doors.map(open_to => Entry {
+fn observe_cages(hidden: Web, cages: [Cage]) -> List<Entry> {
+  cages.map(cage => Entry {
     night: 1,
     spot: :a,
-    cage: Cage(open_to),
-    counts: Food.all.map(food => left_over(hidden, Cage(open_to), food)),
+    cage,
+    counts: Food.all.map(food => left_over(hidden, cage, food)),
   })
+}
+
+fn observe(hidden: Web, doors: [List<Visitor>]) -> List<Entry> {
+  observe_cages(hidden, doors.map(open_to => Cage(open_to)))
 }
 
 // Tries every web in turn, apart from the diets that the caller's entries have settled.
@@ -31,6 +35,38 @@ test "the census agrees with trying every web" {
   alone = Visitor.all.filter(it => it != unsettled).map(it => [it].list())
   entries = observe(hidden, alone + [Visitor.all.list(), [:cats, :mice, :ants]])
   expect count_fitting_webs(entries) == count_slowly(hidden, unsettled, entries)
+}
+
+test "the census agrees with trying every web when piles are large, small or missing" {
+  set_time_limit(120s)
+  hidden = Square { place: each(:town, :city), number: 1 }.hidden_web().web
+  unsettled = each(Visitor.all)
+  alone = Visitor.all.filter(it => it != unsettled).map(it => Cage([it]))
+  uneven = [
+    Cage { open_to: Visitor.all, piles: [12, 0, 1, 11] },
+    Cage { open_to: [:cats, :pigeons, :mice, :ants], piles: [7, 9, 3, 2] },
+    Cage { open_to: [:sweeper, :mice, :ants], piles: [4, 5, 8, 7] },
+  ]
+  entries = observe_cages(hidden, alone + uneven)
+  expect count_fitting_webs(entries) == count_slowly(hidden, unsettled, entries)
+}
+
+test "a large pile shows a latecomer whom an empty plate would hide" {
+  feast = Web { links: Visitor.all.map(it => Link.takes(it, :bread)) }
+  counts = [0, 6, 11, 12].map(size => {
+    cage = Cage { open_to: Visitor.all, piles: [size, 0, 0, 0] }
+    count_fitting_webs(observe_cages(feast, [cage]))
+  })
+
+  expect counts[0] == count_fitting_webs([]) and counts[0] > counts[1] > counts[2] > counts[3]
+
+  // All five took bread, so nobody was scared, and the other 15 links could be anything.
+  expect counts[3] == 2.pow(15)
+}
+
+test "the hidden web is never ruled out" (square: Square, cages: [Cage; 3]) {
+  set_time_limit(120s)
+  expect count_fitting_webs(observe_cages(square.hidden_web().web, cages)) >= 1
 }
 
 test "once every door has been tried, one web is left" {
