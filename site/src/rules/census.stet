@@ -3,10 +3,13 @@
 // There are a billion webs, which is too many to try one by one. But once the scares are chosen,
 // the guests in each cage are known, and each food's takers can be chosen by themselves.
 import ./cast { Food, Visitor, subsets }
-import ./evidence { FairWeb, is_fair }
-import ./night { guests }
+import ./cage { Cage }
+import ./evidence { FairWeb, diets_always_show, is_fair, look_alike }
+import ./night { guests, left_over, wanted }
 import ./notebook { Entry }
 import ./web { Web, possible_scares }
+
+part proofs/fairness
 
 // A set of visitors, with a bit for each.
 type Group = Int where 0 <= it < 32
@@ -64,7 +67,20 @@ fn explains(takers: Group, food: Food, entries: [Entry], crowds: [Group]) -> Boo
 // A scare of someone who takes nothing only shows if it frees a third visitor, whom the bully
 // doesn't scare as well.
 fn can_loiter(scares: Web, loiterer: Visitor) -> Bool {
+  claim result == shows_through_others(scares, loiterer)
+
   bullies = Visitor.all.filter(bully => scares.has(:scares(bully, loiterer)))
   victims = Visitor.all.filter(victim => scares.has(:scares(loiterer, victim)))
   bullies.all(bully => victims.any(victim => not scares.has(:scares(bully, victim))))
+}
+
+// The census never tries a cage to see if a web is fair. This shows that it needn't.
+pub proof fn only_a_loiterer_can_be_unfair(web: Web) {
+  claim could_be_hidden(web)
+    == (has_only_possible_links(web)
+      and web.has_at_most_one_loiterer()
+      and every it: Visitor { not web.takes_nothing(it) or can_loiter(web, it) })
+
+  if is_fair(web) { fair_links_are_possible(web) }
+  if has_only_possible_links(web) and web.has_at_most_one_loiterer() { when_a_web_is_fair(web) }
 }

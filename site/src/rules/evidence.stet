@@ -25,6 +25,8 @@ pub fn Trial.count(self, web: Web) -> Size { left_over(web, @cage, @food) }
 
 // Whether two webs give the same counts in every cage that could be set.
 pub spec fn look_alike(web: Web, other: Web) -> Bool {
+  opaque
+
   every cage: Cage {
     every food: Food { left_over(web, cage, food) == left_over(other, cage, food) }
   }
