@@ -2,13 +2,14 @@
 //
 // There are a billion webs, which is too many to try one by one. But once the scares are chosen,
 // the guests in each cage are known, and each food's takers can be chosen by themselves.
-import ./cast { Food, Visitor, subsets }
+import ./cast { Food, Visitor, has_bit, subsets }
 import ./cage { Cage }
 import ./evidence { FairWeb, diets_always_show, is_fair, look_alike }
-import ./night { guests, left_over, wanted }
+import ./night { guests, is_in_order, left_over, sum_in_order, wanted }
 import ./notebook { Entry }
 import ./web { Web, possible_scares }
 
+part proofs/census
 part proofs/fairness
 
 // A set of visitors, with a bit for each.
@@ -20,7 +21,13 @@ const everyone: Group = 31
 const appetites: List<Int> =
   subsets(Visitor.all).map(group => group.sum(visitor => visitor.helping))
 
-fn group_of(visitors: [Visitor]) -> Group { visitors.sum(visitor => 1 << Int(visitor)) }
+fn group_of(visitors: [Visitor]) -> Group {
+  proved require is_in_order(visitors)
+  claim every it: Visitor { includes(result, it) == visitors.has(it) }
+
+  proof sum_in_order(visitors, visitor => 1 << Int(visitor))
+  visitors.sum(visitor => 1 << Int(visitor))
+}
 
 // The two rules that the player is told about every hidden web.
 pub fn could_be_hidden(guess: Web) -> Bool {
@@ -35,26 +42,67 @@ pub fn count_fitting_webs(entries: [Entry]) -> Int {
 }
 
 fn count_with_scares(scares: Web, entries: [Entry]) -> Int {
+  claim result == endings(entries, scares, 0, 0)
+
   crowds = entries.map(entry => group_of(guests(scares, entry.cage)))
 
   // ways[fed] counts the diets so far in which just that group takes something.
   var ways = [0; 32]
   ways[0] = 1
-  for food in Food.all {
+  prove are_crowds(crowds, entries, scares)
+  proof at_the_start(ways, entries, scares)
+  for at, food in Food.all {
+    invariant worth(ways, entries, scares, at) == endings(entries, scares, 0, 0)
+
     var next = [0; 32]
-    for takers in 0..=everyone {
+    for takers in 0..32 {
+      invariant worth(next, entries, scares, at + 1)
+        == worth_with_takers(ways, 32, entries, scares, at, takers)
+
+      proof explains_means_suits(takers, food, entries, crowds, scares)
       if not explains(takers, food, entries, crowds) { continue }
-      for fed in 0..=everyone { next[fed | takers] += ways[fed] }
+      for fed in 0..32 {
+        invariant worth(next, entries, scares, at + 1)
+          == worth_with_takers(ways, 32, entries, scares, at, takers)
+            + weigh(ways, fed, entries, scares, at + 1, takers)
+
+        spec before = next
+        next[fed | takers] += ways[fed]
+        proof one_more_way(before, next, fed | takers, entries, scares, at + 1)
+      }
     }
 
+    proof all_takers_tried(ways, 32, entries, scares, at)
     ways = next
   }
 
+  proof at_the_end(ways, entries, scares)
+  count_fair(ways, scares)
+}
+
+// Of all the diets, those in which everyone is fed, or everyone but one who can loiter.
+fn count_fair(ways: [Int; 32], scares: Web) -> Int {
+  claim result
+    == ways[31] + Visitor.all.sum(it => if shows_through_others(scares, it) {
+      ways[31 - (1 << Int(it))]
+    } else {
+      0
+    })
+
   loiterers = Visitor.all.filter(visitor => can_loiter(scares, visitor))
+  prove is_in_order(loiterers)
+  prove every it: Visitor { loiterers.has(it) == shows_through_others(scares, it) }
+  prove every it: Visitor { group_of([it]) == 1 << Int(it) }
+  proof sum_in_order(loiterers, loiterer => ways[everyone - group_of([loiterer])])
   ways[everyone] + loiterers.sum(loiterer => ways[everyone - group_of([loiterer])])
 }
 
 fn explains(takers: Group, food: Food, entries: [Entry], crowds: [Group]) -> Bool {
+  proved require crowds.size == entries.size
+  claim result == every at, entry in entries {
+    entry.left(food) == max(0, entry.cage.pile(food) - appetites[takers & crowds[at]])
+  }
+
   for at, entry in entries {
     if entry.gone(food) != min(entry.cage.pile(food), appetites[takers & crowds[at]]) {
       return false

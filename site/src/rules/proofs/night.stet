@@ -1,7 +1,7 @@
 // The steps by which night.stet's claims are proved.
 part of night
 
-spec fn is_in_order(queue: [Visitor]) -> Bool {
+pub spec fn is_in_order(queue: [Visitor]) -> Bool {
   every later in 0..queue.size {
     every earlier in 0..later { Int(queue[earlier]) < Int(queue[later]) }
   }
@@ -30,7 +30,7 @@ proof fn takers_are_those_who_want(web: Web, cage: Cage, food: Food, weight: fn(
   sum_in_order(queue, weight)
 }
 
-proof fn sum_in_order(queue: [Visitor], weight: fn(Visitor) -> Int) {
+pub proof fn sum_in_order(queue: [Visitor], weight: fn(Visitor) -> Int) {
   require is_in_order(queue)
   claim queue.sum(weight) == Visitor.all.sum(it => if queue.has(it) { weight(it) } else { 0 })
 
