@@ -2,15 +2,16 @@
 //
 // There are a billion webs, which is too many to try one by one. But once the scares are chosen,
 // the guests in each cage are known, and each food's takers can be chosen by themselves.
-import ./cast { Food, Visitor, has_bit, subsets }
+import ./cast { Food, Visitor, has_bit, is_choice, subsets }
 import ./cage { Cage }
 import ./evidence { FairWeb, diets_always_show, is_fair, look_alike }
 import ./night { guests, is_in_order, left_over, sum_in_order, wanted }
 import ./notebook { Entry }
-import ./web { Web, possible_scares }
+import ./web { Link, Web, possible_links, possible_scares }
 
 part proofs/census
 part proofs/fairness
+part proofs/numbering
 
 // A set of visitors, with a bit for each.
 type Group = Int where 0 <= it < 32
@@ -36,9 +37,60 @@ pub fn could_be_hidden(guess: Web) -> Bool {
   FairWeb(guess).web == guess and Visitor.all.count(visitor => guess.takes_nothing(visitor)) <= 1
 }
 
-// Counts the webs that could be hidden, and would have given these counts.
+// Whether a web could be hidden, and would have given these counts.
+pub spec fn allows(entries: [Entry], web: Web) -> Bool {
+  opaque
+
+  is_fair(web) and web.has_at_most_one_loiterer() and every entry in entries {
+    every food: Food { left_over(web, entry.cage, food) == entry.left(food) }
+  }
+}
+
+// To count webs, each is known by five numbers: one with a bit for each scare, and for each food,
+// one with a bit for each taker. `diets` may stop short, and then leaves the later foods open.
+spec fn has_numbers(web: Web, scares: Int, diets: [Int]) -> Bool {
+  opaque
+
+  has_scares(web, scares) and every food: Food {
+    Int(food) >= diets.size or has_takers(web, food, diets[Int(food)])
+  }
+}
+
+spec fn has_scares(web: Web, number: Int) -> Bool {
+  has_only_possible_links(web)
+    and every bit, link in possible_scares { web.has(link) == has_bit(number, bit) }
+}
+
+spec fn has_takers(web: Web, food: Food, takers: Int) -> Bool {
+  every it: Visitor { web.has(:takes(it, food)) == includes(takers, it) }
+}
+
+// Tries every web that starts with these numbers, one by one.
+spec fn count_allowed(entries: [Entry], scares: Int, diets: [Int], foods_left: Int) -> Int {
+  opaque
+
+  decreases foods_left
+
+  if foods_left <= 0 {
+    return Int(any web: Web { has_numbers(web, scares, diets) and allows(entries, web) })
+  }
+
+  range_list(0, 32).sum(takers => count_allowed(entries, scares, diets + [takers], foods_left - 1))
+}
+
 pub fn count_fitting_webs(entries: [Entry]) -> Int {
-  subsets(possible_scares).sum(links => count_with_scares(Web { links }, entries))
+  claim result == range_list(0, 1024).sum(scares => count_allowed(entries, scares, [], 4))
+
+  var total = 0
+  for number, links in subsets(possible_scares) {
+    invariant total == range_list(0, number).sum(scares => count_allowed(entries, scares, [], 4))
+
+    scares = Web { links }
+    proof one_set_of_scares(entries, scares, number)
+    total += count_with_scares(scares, entries)
+  }
+
+  total
 }
 
 fn count_with_scares(scares: Web, entries: [Entry]) -> Int {
