@@ -2,7 +2,7 @@
 //
 // There are a billion webs, which is too many to try one by one. But once the scares are chosen,
 // the guests in each cage are known, and each food's takers can be chosen by themselves.
-import ./cast { Food, Visitor, has_bit, is_choice, subsets }
+import ./cast { Food, Visitor, adds_one_bit, has_bit, is_choice, subsets }
 import ./cage { Cage }
 import ./evidence { FairWeb, diets_always_show, is_fair, look_alike }
 import ./night { guests, is_in_order, left_over, sum_in_order, wanted }
@@ -12,6 +12,7 @@ import ./web { Link, Web, possible_links, possible_scares }
 part proofs/census
 part proofs/fairness
 part proofs/numbering
+part proofs/one_left
 
 // A set of visitors, with a bit for each.
 type Group = Int where 0 <= it < 32
@@ -91,6 +92,17 @@ pub fn count_fitting_webs(entries: [Entry]) -> Int {
   }
 
   total
+}
+
+// When the page says that only one web is left, there's no other.
+pub proof fn no_web_goes_uncounted(entries: [Entry], one: Web, other: Web) {
+  require allows(entries, one), allows(entries, other)
+  claim count_fitting_webs(entries) >= 1
+  claim if count_fitting_webs(entries) == 1 {
+    every link: Link { one.has(link) == other.has(link) }
+  }
+
+  both_are_in_the_total(entries, one, other)
 }
 
 fn count_with_scares(scares: Web, entries: [Entry]) -> Int {

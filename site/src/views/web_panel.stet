@@ -2,29 +2,25 @@
 import widgets/dialog
 import ../game
 import ../playback
-import ../rules/census { could_be_hidden }
+import ../rules/standing { Standing, standing_of }
 import ./board { Board }
 import ./report { Report }
 
 live fitting = game.entries.count(entry => entry.fits(game.current.sketch))
 live is_ready = game.current.can_present() and not game.is_dark
 
-fn doubts() -> Str {
-  if @fitting < game.entries.size {
-    "It doesn't fit every cage in your notebook yet."
-  } else if not could_be_hidden(game.current.sketch) {
-    "It fits your notebook, but it has a link that no cage could show, or several visitors who take nothing."
-  } else if game.fitting_webs > 1 {
-    "It fits your notebook, but it isn't the only web that does."
-  } else {
-    "It fits your notebook, and no other web that could be hidden does."
-  }
+table doubts(standing: Standing) -> Str {
+  :misfit              => "It doesn't fit every cage in your notebook yet."
+  :could_not_be_hidden => "It fits your notebook, but it has a link that no cage could show, or several visitors who take nothing."
+  :one_of_several      => "It fits your notebook, but it isn't the only web that does."
+  :certain             => "It fits your notebook, and no other web that could be hidden does."
 }
 
 action ask_to_present() {
   skip if running
 
-  detail = "{doubts()} Presenting it ends the study, and shows what really happened."
+  standing = standing_of(game.current.sketch, game.entries, game.fitting_webs)
+  detail = "{doubts(standing)} Presenting it ends the study, and shows what really happened."
   asked_about = copy game.current
   is_sure = await dialog.confirm(
     "Present this web?",
