@@ -2,7 +2,8 @@
 import storage
 import ./rules/cage { Cage }
 import ./rules/census { count_fitting_webs }
-import ./rules/notebook { write_up }
+import ./rules/notebook
+import ./rules/secret { Secret }
 import ./rules/square { Square }
 import ./rules/study { Spot, Study }
 import ./rules/web { Link, Web }
@@ -18,18 +19,18 @@ live saved = storage.slot("study", Study(first_square), on.outside_change: pass_
 pub live current = @saved.value
 pub live is_dark = pass_night.running
 
-// These have values of their own, so that what follows from them isn't redone after every move.
+// The square and the entries have values of their own, so that what follows from them isn't redone
+// after every move.
 live studied = @current.square
-live nights = @current.nights
+live secret = Secret(@studied)
+live disclosed = @secret.disclose(@current)
 
-live hidden = @studied.hidden_web().web
-
-pub live entries = write_up(@hidden, @nights)
+pub live entries = @disclosed.entries
 pub live surprises = notebook.surprises(@entries)
 pub live fitting_webs = count_fitting_webs(@entries)
 
 // The views only get the hidden web from here, once the player's own can't be changed.
-pub live revealed: Web? = if @current.phase == :presented { @hidden } else { none }
+pub live revealed: Web? = @disclosed.revealed
 
 pub fn set_cage(spot: Spot, changed: Cage) { @saved.change(it => it.set_cage(spot, changed)) }
 
