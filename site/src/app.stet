@@ -7,6 +7,9 @@ import ./views/scene { Scene }
 import ./views/square_picker { SquarePicker }
 import ./views/web_panel { WebPanel }
 
+// Presenting can't be undone, so the page never does it unasked.
+claim before game.present() { dialog.confirm returned true }
+
 type Popup = help | new_square
 
 view Page() {
