@@ -1,5 +1,6 @@
 import ./rules/cast { Food }
-import ./rules/night { left_over }
+import ./rules/night { fates, left_over }
+import ./rules/web { Link }
 
 type Tick = Int where 0 <= it <= 500
 
@@ -22,6 +23,19 @@ test "a replay starts with full plates, and ends with the count at dawn" (
 ) {
   expect left_of(frame_at(web, cage, 0.0), food) == cage.pile(food)
   expect left_of(frame_at(web, cage, dawn), food) == left_over(web, cage, food)
+}
+
+test "each scrap flies to whoever took it" (web: Web, cage: Cage, tick: Tick) {
+  for prop in frame_at(web, cage, F64(tick) / 100.0).props {
+    expect fates(web, cage, prop.bite.food)[prop.bite.scrap]
+      == (prop.taker.map(fate_with) else :left)
+  }
+}
+
+test "the largest pile is shared out to the last scrap" {
+  feast = Web { links: Visitor.all.map(it => Link.takes(it, :fish)) }
+  cage = Cage { open_to: Visitor.all, piles: [1, 0, 12, 0] }
+  expect frame_at(feast, cage, dawn).tally() == Tally { eaten: 8, swept: 4, left: 1 }
 }
 
 test "a visitor who is shut out never crosses the threshold" (web: Web, cage: Cage, tick: Tick) {
