@@ -2,8 +2,8 @@
 //
 // There are a billion webs, which is too many to try one by one. But once the scares are chosen,
 // the guests in each cage are known, and each food's takers can be chosen by themselves.
-import ./cast { Food, Visitor, adds_one_bit, has_bit, is_choice, subsets }
 import ./cage { Cage }
+import ./cast { Food, Visitor, adds_one_bit, has_bit, is_choice, subsets }
 import ./evidence { FairWeb, diets_always_show, is_fair, look_alike }
 import ./night { guests, is_in_order, left_over, sum_in_order, wanted }
 import ./notebook { Entry }
@@ -18,6 +18,8 @@ part proofs/one_left
 type Group = Int where 0 <= it < 32
 
 const everyone: Group = 31
+
+spec fn includes(group: Int, visitor: Visitor) -> Bool { has_bit(group, Int(visitor)) }
 
 // How much of one pile each group takes.
 const appetites: List<Int> =
@@ -57,6 +59,10 @@ spec fn has_numbers(web: Web, scares: Int, diets: [Int]) -> Bool {
   }
 }
 
+spec fn has_only_possible_links(web: Web) -> Bool {
+  every link in web.links { link.is_possible() }
+}
+
 spec fn has_scares(web: Web, number: Int) -> Bool {
   has_only_possible_links(web)
     and every bit, link in possible_scares { web.has(link) == has_bit(number, bit) }
@@ -79,6 +85,7 @@ spec fn count_allowed(entries: [Entry], scares: Int, diets: [Int], foods_left: I
   range_list(0, 32).sum(takers => count_allowed(entries, scares, diets + [takers], foods_left - 1))
 }
 
+// Counts the webs that the notebook allows.
 pub fn count_fitting_webs(entries: [Entry]) -> Int {
   claim result == range_list(0, 1024).sum(scares => count_allowed(entries, scares, [], 4))
 

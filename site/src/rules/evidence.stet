@@ -66,6 +66,8 @@ pub fn FairWeb.new(draft: Web) -> FairWeb {
   var web = draft
   loop {
     invariant look_alike(web, draft)
+
+    // Only an unfair draft loses a link, and it never gets that link back.
     invariant web == draft or (web.links.size < draft.links.size and not is_fair(draft))
 
     idle = web.links.first_where(link => tell_apart(web, web.without(link)) is none)
@@ -83,6 +85,6 @@ pub proof fn diets_always_show(web: Web, other: Web) {
     }
   } by {
     alone_in_a_cage(web, visitor, food)
-    alone_in_a_cage(other, visitor, food)
+    alone_in_a_cage(other, visitor, food)  // The same cage, under the other web.
   }
 }

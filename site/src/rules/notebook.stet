@@ -108,6 +108,7 @@ pub fn surprises(entries: [Entry]) -> List<Surprise> {
   prove every it in all { it.is_shown_by(entries) }
   var firsts = List<Surprise>()
   for surprise in all.sorted_by(it => it.night()) {
+    // Only surprises that were found above are kept.
     invariant every it in firsts { it.is_shown_by(entries) }
 
     if not firsts.any(it => it.outsider == surprise.outsider and it.food == surprise.food) {

@@ -1,8 +1,7 @@
 // Why counting one food at a time gives the number of webs.
 part of census
 
-spec fn includes(group: Int, visitor: Visitor) -> Bool { has_bit(group, Int(visitor)) }
-
+// How much of one pile these takers want, of those who get into this cage.
 spec fn appetite(scares: Web, cage: Cage, takers: Int) -> Int {
   Visitor.all.sum(it => if guests(scares, cage).has(it) and includes(takers, it) {
     it.helping
@@ -62,6 +61,7 @@ spec fn worth(ways: [Int], entries: [Entry], scares: Web, at: Int) -> Int {
   range_list(0, 32).sum(fed => ways[fed] * endings(entries, scares, at, fed))
 }
 
+// The same for the next food, counting just its first `tried` groups of takers.
 spec fn worth_with_takers(
   ways: [Int],
   size: Int,

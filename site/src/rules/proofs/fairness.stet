@@ -1,10 +1,6 @@
 // Why `can_loiter` is all that the census has to ask, to know that a web is fair.
 part of census
 
-spec fn has_only_possible_links(web: Web) -> Bool {
-  every link in web.links { link.is_possible() }
-}
-
 // Whether scaring the loiterer off lets in someone whom the bully doesn't scare as well.
 spec fn frees_someone(web: Web, bully: Visitor, loiterer: Visitor) -> Bool {
   any third: Visitor {
