@@ -91,8 +91,6 @@ pub fn count_fitting_webs(entries: [Entry]) -> Int {
 
   var total = 0
   for number, links in subsets(possible_scares) {
-    invariant total == range_list(0, number).sum(scares => count_allowed(entries, scares, [], 4))
-
     scares = Web { links }
     proof one_set_of_scares(entries, scares, number)
     total += count_with_scares(scares, entries)
@@ -161,7 +159,6 @@ fn count_fair(ways: [Int; 32], scares: Web) -> Int {
     })
 
   loiterers = Visitor.all.filter(visitor => can_loiter(scares, visitor))
-  prove is_in_order(loiterers)
   prove every it: Visitor { loiterers.has(it) == shows_through_others(scares, it) }
   prove every it: Visitor { group_of([it]) == 1 << Int(it) }
   proof sum_in_order(loiterers, loiterer => ways[everyone - group_of([loiterer])])

@@ -30,7 +30,7 @@ pub proof fn the_notebook_can_be_trusted(square: Square, nights: [Night], sketch
     judge(sketch, hidden).errors() == 0
   }
 
-  prove allows(entries, hidden)
+  // The hidden web is always counted, so a sketch that's the only one counted must be that web.
   no_web_goes_uncounted(entries, hidden, hidden)
   if allows(entries, sketch) { no_web_goes_uncounted(entries, sketch, hidden) }
 }

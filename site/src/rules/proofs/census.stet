@@ -90,14 +90,6 @@ spec fn are_crowds(crowds: [Group], entries: [Entry], scares: Web) -> Bool {
 proof fn appetite_is_listed(takers: Group, crowd: Group, scares: Web, cage: Cage) {
   require every it: Visitor { includes(crowd, it) == guests(scares, cage).has(it) }
   claim appetites[takers & crowd] == appetite(scares, cage, takers)
-
-  prove every group in 0..32 {
-    appetites[group] == Visitor.all.sum(it => if includes(group, it) { it.helping } else { 0 })
-  }
-
-  prove every it: Visitor {
-    includes(takers & crowd, it) == (includes(takers, it) and includes(crowd, it))
-  }
 }
 
 proof fn explains_means_suits(

@@ -37,7 +37,6 @@ pub proof fn sum_in_order(queue: [Visitor], weight: fn(Visitor) -> Int) {
   if queue.last() is some(last) {
     spec rest = queue[..queue.size - 1]
     sum_in_order(rest, weight)
-    prove every it: Visitor { queue.has(it) == (rest.has(it) or it == last) }
 
     // The two sums differ by the last visitor's term alone.
     sum_differs_at(

@@ -24,14 +24,6 @@ spec fn have_same_scares(web: Web, other: Web) -> Bool {
 proof fn same_numbers_same_scares(web: Web, other: Web, number: Int) {
   require has_scares(web, number), has_scares(other, number)
   claim have_same_scares(web, other)
-
-  prove every bully: Visitor {
-    every victim: Visitor {
-      web.has(:scares(bully, victim)) == other.has(:scares(bully, victim))
-    }
-  } by {
-    prove possible_scares.has(:scares(bully, victim)) == bully.comes_before(victim)
-  }
 }
 
 proof fn left_by_appetite(web: Web, scares: Web, cage: Cage, food: Food, takers: Int) {
@@ -90,7 +82,6 @@ proof fn judged_by_its_numbers(
   claim allows(entries, web) == (all_suit(entries, scares, diets) and is_fed_enough(scares, fed))
 
   same_numbers_same_scares(web, scares, number)
-  prove every it: Visitor { includes(fed, it) != web.takes_nothing(it) }
   fed_enough_means_fair(web, scares, fed)
   prove every food: Food {
     suits(entries, scares, food, diets[Int(food)])
@@ -118,7 +109,6 @@ proof fn some_web_has(scares: Web, number: Int, diets: [Int]) {
 
   prove has_scares(web, number)
   prove every food: Food { has_takers(web, food, diets[Int(food)]) }
-  prove has_numbers(web, number, diets)
 }
 
 proof fn endings_are_webs(entries: [Entry], scares: Web, number: Int, diets: [Int], fed: Int) {

@@ -72,7 +72,6 @@ proof fn both_are_counted(entries: [Entry], one: Web, other: Web, scares: Int, d
     spec food = Food.all[diets.size]
     spec mine = takers_number(one, food)
     spec yours = takers_number(other, food)
-    prove has_numbers(one, scares, diets + [mine]) and has_numbers(other, scares, diets + [yours])
     prove every takers in 0..32 {
       count_allowed(entries, scares, diets + [takers], 3 - diets.size) >= 0
     } by {
@@ -103,7 +102,7 @@ proof fn both_are_in_the_total(entries: [Entry], one: Web, other: Web) {
   spec mine = scares_number(one, 10)
   spec yours = scares_number(other, 10)
   fair_links_are_possible(one)
-  fair_links_are_possible(other)
+  fair_links_are_possible(other)  // So each of the two has a number for its scares.
   prove has_numbers(one, mine, []) and has_numbers(other, yours, [])
   prove every scares in 0..1024 { count_allowed(entries, scares, [], 4) >= 0 } by {
     never_negative(entries, scares, [], 4)
@@ -113,8 +112,8 @@ proof fn both_are_in_the_total(entries: [Entry], one: Web, other: Web) {
     both_are_counted(entries, one, other, mine, [])
     one_term(1024, mine, scares => count_allowed(entries, scares, [], 4))
   } else {
-    both_are_counted(entries, one, one, mine, [])
-    both_are_counted(entries, other, other, yours, [])
+    both_are_counted(entries, one, one, mine, [])       // One is counted under its own scares,
+    both_are_counted(entries, other, other, yours, [])  // and the other under different ones.
     two_terms(1024, mine, yours, scares => count_allowed(entries, scares, [], 4))
   }
 }
