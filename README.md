@@ -33,38 +33,67 @@ The brief leaves these open, so they're this page's own choices.
 
 ## What's proved
 
+The files named here are in site/src/rules. These proofs are about the rules, and not about what a
+view draws. Each covers the calls that return: that they do is only tested.
+
 - **Each scrap is eaten, swept up or left, exactly once.** Those three add up to what was set out.
-  What's left is the pile less a helping for each guest who takes that food, and never below zero.
-  Only the sweeper sweeps, and only animals eat. How the missing scraps are split among the takers
-  is only tested. (`rules/night.stet`)
+  Each guest who takes a food gets its helping, or what the earlier ones left, and the rest stays.
+  Only the sweeper sweeps, and only animals eat. The helpings' sizes and the order of arrival are
+  only tested. (`night.stet`)
 - **An excluded visitor has no effect inside that cage.** Change any of its links, and the same
-  guests get in and every scrap meets the same fate. (`rules/night.stet`)
+  guests get in and every scrap meets the same fate. (`night.stet`)
 - **Every hidden link matters.** For each one, there's a cage within the player's limits whose count
-  at dawn would differ without it. That no link is dropped needlessly is only tested.
-  (`rules/evidence.stet`)
-- A study has at most five nights, and drawing a link does nothing once the web is presented.
-  (`rules/study.stet`)
-- The marking finds no errors just when the drawing has exactly the hidden links.
-  (`rules/verdict.stet`)
+  at dawn would differ without it. Dropping the others changes no count in any cage. (`evidence.stet`)
+- **Every square has an effect that runs backward:** with all the other doors open, shutting out
+  some visitor leaves less of some food. Also, each food is taken, each visitor has a link, and at
+  most one takes nothing. All but the last hold because the generator checks each web that it makes,
+  and tries again if need be. (`square.stet`)
+- **The notebook has each cage of each night, with the counts that the night left.** A web "fits" a
+  cage just when it would give all four. A cage is called a repeat just when an earlier one had the
+  same doors and piles, and then it can show nothing new. Each "Backward!" comes from two cages that
+  show it. That each is noted once, for its first night, is only tested. (`notebook.stet`)
+- **The number of possible webs is exact,** for any notebook and any piles. (`census.stet`) The
+  hidden web is always among them, and a drawing that's called the only one left is marked as
+  right. (`standing.stet`)
+- **Until the web is presented, only its counts get out.** Two hidden webs that gave the same counts
+  disclose just the same to the page. (`secret.stet`) The compiler lets no other module ask a square
+  for its web, and lets only `game.stet` ask for a disclosure (package.stet). That `game.stet` asks
+  about the saved study, and not some other, is only tested. The web is worked out in the browser
+  from the square's kind and number, so it isn't kept from someone who opens a debugger.
+- **A study has at most five nights.** None of its methods, even a new one, can change a past night,
+  change the cages except at dusk, or change anything once the web is presented. Each move does just
+  what it says. (`study.stet`, `cage.stet`) The page presents a web only after a yes to its question.
+  That last proof rests on Stet's experimental model of a page. (site/src/app.stet)
+- **The marking finds no errors just when the drawing has exactly the hidden links,** and only then
+  are there stars: three within three nights, two in four, and one in five. (`verdict.stet`)
+- A replay's story has each visitor shut out, scared off or let in as it was that night, with its
+  share of each pile. Turning that into frames is only tested. (`story.stet`)
 
 ## What's only tested
 
-- All 2,997 squares can be solved from the counts alone, with the fifteen cages that five nights
-  allow. Whether each can be solved in three nights hasn't been checked.
-- A night agrees with a plain model, on generated webs and cages.
-- The number of possible webs agrees with trying them one by one, on notebooks small enough for that.
-- A replay shows each scrap once, and ends on the count at dawn.
+- Each of the 2,997 squares gets made, and has the web that it has always had, by a recorded digest.
+  The browser is checked to make the same webs for six of them.
+- All 2,997 can be solved from the counts alone, with the fifteen cages that five nights allow.
+  Whether each can be solved in three nights hasn't been checked.
+- A replay shows each scrap once, sends it to whoever took it, and ends on the count at dawn.
 - All that the page shows and does: the figures, the drawing, the stars, saving, two tabs at once,
-  and narrow screens.
+  and narrow screens. One study of five nights, with uneven piles, has its figures read back.
+- Two squares with the same counts show the same words, controls and number of shapes, from the
+  first dusk until the web is presented. That's tried on one pair of each kind, for one night.
 
-Each square is also checked, as it's made, to have an effect that runs backward. The hidden web is
-worked out in the browser, so it isn't kept from someone who opens a debugger.
+A night and the number of possible webs are also tested against plain models, in case a claim
+shares a mistake with the code.
+
+## What's checked as the page runs
+
+A saved study is read only if it keeps the limits on nights, piles and links. Otherwise the page
+starts the first square.
 
 ## The code
 
-In site/src, `rules/` has the game, with no vars or views. `game.stet` and `playback.stet` hold the
-state, `choreography.stet` works out a replay's frames, `art/` draws the square, and `views/` has the
-controls.
+In site/src, `rules/` has the game, with no vars or views, and `rules/proofs/` has the lemmas that
+its claims need. `game.stet` and `playback.stet` hold the state, `choreography.stet` works out a
+replay's frames, `art/` draws the square, and `views/` has the controls.
 
 The page uses Stet's look, icons, dialog and data table. It leaves out tabs, since the replay's
 night and version are two settings of one picture, for which the look's segmented buttons do. It
