@@ -43,7 +43,8 @@ view draws. Each covers the calls that return: that they do is only tested.
 - **An excluded visitor has no effect inside that cage.** Change any of its links, and the same
   guests get in and every scrap meets the same fate. (`night.stet`)
 - **Every hidden link matters.** For each one, there's a cage within the player's limits whose count
-  at dawn would differ without it. Dropping the others changes no count in any cage. (`evidence.stet`)
+  at dawn would differ without it. The links that are dropped as a square is made would have changed
+  no count in any cage. (`evidence.stet`)
 - **Every square has an effect that runs backward:** with all the other doors open, shutting out
   some visitor leaves less of some food. Also, each food is taken, each visitor has a link, and at
   most one takes nothing. All but the last hold because the generator checks each web that it makes,
@@ -61,9 +62,10 @@ view draws. Each covers the calls that return: that they do is only tested.
   about the saved study, and not some other, is only tested. The web is worked out in the browser
   from the square's kind and number, so it isn't kept from someone who opens a debugger.
 - **A study has at most five nights.** None of its methods, even a new one, can change a past night,
-  change the cages except at dusk, or change anything once the web is presented. Each move does just
-  what it says. (`study.stet`, `cage.stet`) The page presents a web only after a yes to its question.
-  That last proof rests on Stet's experimental model of a page. (site/src/app.stet)
+  change the cages except at dusk, or change anything once the web is presented. Setting a cage, a
+  door, a pile or a link changes that one alone. (`study.stet`, `cage.stet`) The page presents a web
+  only after a yes to its question, though that proof rests on Stet's experimental model of a page.
+  (site/src/app.stet)
 - **The marking finds no errors just when the drawing has exactly the hidden links,** and only then
   are there stars: three within three nights, two in four, and one in five. (`verdict.stet`)
 - A replay's story has each visitor shut out, scared off or let in as it was that night, with its
@@ -86,8 +88,8 @@ shares a mistake with the code.
 
 ## What's checked as the page runs
 
-A saved study is read only if it keeps the limits on nights, piles and links. Otherwise the page
-starts the first square.
+A saved study that breaks the limits on nights, piles or links isn't loaded, and the page starts the
+first square instead.
 
 ## The code
 
