@@ -1,7 +1,7 @@
 // A tab that's frozen in the background misses what other tabs save, and so shows an old study.
 import json
 import test_tabs { BrowserTab, css }
-import ./helpers { open_study }
+import ./helpers { draw, open_study, pass_night, present }
 import ./rules/square { Square }
 import ./rules/study { Study }
 
@@ -23,4 +23,39 @@ test "a yes to presenting one study doesn't end another" {
   tab.click("Present my web")
   tab.click("Present it")
   expect tab.texts(css("hgroup p, #web-title")) == ["Village green no. 344", "Your food web"]
+}
+
+type Move = door | pile | nightfall | evening | link | presenting | new_square
+
+fn make(tab: BrowserTab, move: Move) {
+  match move {
+    :door => tab.click("Let ants into cage C")
+    :pile => tab.click("Less fish in cage B")
+    :nightfall => pass_night(tab)
+    :evening => tab.click("Set up night 2")
+    :link => draw(tab, "cats", "fish")
+    :presenting => present(tab)
+    :new_square => {
+      tab.click("New square")
+      tab.click("Start")
+    }
+  }
+}
+
+fn ready_for(move: Move, number: Int) -> Study {
+  var study = first_dawn(number)
+  if move != :evening { study.begin_evening() }
+  study
+}
+
+test "no move changes a study that the player hasn't seen, and she's shown it instead" {
+  set_time_limit(120s)
+  move = each(Move.all)
+  var newer = ready_for(move, each(216, 344))
+  newer.toggle_link(:takes(:cats, :fish))
+  tab = open_study(ready_for(move, 216))
+  save_unheard(tab, newer)
+  make(tab, move)
+  expect tab.stored(:local, "study") == json.encode(newer)
+  expect tab.texts(css("hgroup p")) == [newer.square.title()] and tab.count(css(".arrow")) == 1
 }
