@@ -91,12 +91,15 @@ shares a mistake with the code.
 A saved study that breaks the limits on nights, piles or links isn't loaded, and the page starts the
 first square instead.
 
+A move is only made if the saved study is the one on the screen. A tab that has missed another's
+moves catches up instead, and says so. The compiler lets no save go around that check.
+
 ## The code
 
 In site/src, `rules/` has the game, with no vars or views, and `rules/proofs/` has the lemmas that
 its claims need. `game.stet` and `playback.stet` hold the state, `choreography.stet` works out a
 replay's frames, `art/` draws the square, and `views/` has the controls.
 
-The page uses Stet's look, icons, dialog and data table. It leaves out tabs, since the replay's
-night and version are two settings of one picture, for which the look's segmented buttons do. It
-leaves out toasts and tooltips, since each message has a place beside the thing that it's about.
+The page uses Stet's look, icons, dialog, toasts and data table. It leaves out tabs, since the
+replay's night and version are two settings of one picture, for which the look's segmented buttons
+do. It leaves out tooltips, since each message has a place beside the thing that it's about.

@@ -1,5 +1,6 @@
 import icons { Icon }
 import widgets/dialog
+import widgets/toasts
 import ./game
 import ./views/field_notes { FieldNotes }
 import ./views/help { Help }
@@ -9,6 +10,9 @@ import ./views/web_panel { WebPanel }
 
 // Presenting can't be undone, so the page never does it unasked.
 claim before game.present() { dialog.confirm returned true }
+
+// Every save goes through the check that the saved study is the one on the screen.
+claim never uses Storage.set except [game.make]
 
 type Popup = help | new_square
 
@@ -38,5 +42,6 @@ view Page() {
     if @popup == :help { <Help on.close={@popup = none}/> }
     if @popup == :new_square { <SquarePicker on.close={@popup = none}/> }
     <dialog.ConfirmDialog/>
+    <toasts.ToastList/>
   </div>
 }

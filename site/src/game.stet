@@ -1,5 +1,6 @@
 // The study that's being played, which is saved in the browser after every move.
 import storage
+import widgets/toasts
 import ./rules/cage { Cage }
 import ./rules/census { count_fitting_webs }
 import ./rules/notebook
@@ -32,22 +33,37 @@ pub live fitting_webs = count_fitting_webs(@entries)
 // The views only get the hidden web from here, once the player's own can't be changed.
 pub live revealed: Web? = @disclosed.revealed
 
-pub fn set_cage(spot: Spot, changed: Cage) { @saved.change(it => it.set_cage(spot, changed)) }
+// A tab that was frozen has missed what other tabs saved, and its move was meant for the study that
+// it shows. So the move is only made if that's still the saved one.
+fn make(move: pure fn(edit Study)) {
+  shown = copy @current
+  is_made = @saved.change(it => {
+    if it != shown { return false }
+    move(edit it)
+    true
+  })
+
+  if not is_made {
+    toasts.show("That wasn't done, since the study had changed in another tab.")
+  }
+}
+
+pub fn set_cage(spot: Spot, changed: Cage) { make(it => it.set_cage(spot, changed)) }
 
 pub action pass_night() {
   skip if running
 
   await sleep(darkness)
-  @saved.change(it => it.pass_night())
+  make(it => it.pass_night())
 }
 
-pub fn begin_evening() { @saved.change(it => it.begin_evening()) }
+pub fn begin_evening() { make(it => it.begin_evening()) }
 
-pub fn toggle_link(link: Link) { @saved.change(it => it.toggle_link(link)) }
+pub fn toggle_link(link: Link) { make(it => it.toggle_link(link)) }
 
-pub fn present() { @saved.change(it => it.present()) }
+pub fn present() { make(it => it.present()) }
 
 pub fn start(chosen: Square) {
   pass_night.stop()
-  @saved.set(Study(chosen))
+  make(it => it = Study(chosen))
 }
