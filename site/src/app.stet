@@ -2,6 +2,7 @@ import icons { Icon }
 import widgets/dialog
 import widgets/toasts
 import ./game
+import ./rules/study { Study }
 import ./views/field_notes { FieldNotes }
 import ./views/help { Help }
 import ./views/scene { Scene }
@@ -9,7 +10,7 @@ import ./views/square_picker { SquarePicker }
 import ./views/web_panel { WebPanel }
 
 // Presenting can't be undone, so the page never does it unasked.
-claim before game.present() { dialog.confirm returned true }
+claim before Study.present(_) { dialog.confirm returned true }
 
 // Every save goes through the check that the saved study is the one on the screen.
 claim never uses Storage.set except [game.make]
