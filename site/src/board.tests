@@ -67,3 +67,25 @@ test "a drag that's dropped on nothing, or cut short, draws nothing" {
   tab.tap(card("fish"))
   expect arrows(tab) == ["the ants eat bread", "the cats eat fish"]
 }
+
+test "a drag that Escape calls off doesn't start the next link" {
+  tab = open_tab("/")
+  tab.point_at(card("cats"), 20.0, 20.0)
+  tab.pointer_down()
+  tab.point_at(card("fish"), 20.0, 20.0)
+  tab.press("escape")
+  tab.pointer_up()
+  draw(tab, "mice", "cheese")
+  expect arrows(tab) == ["the mice eat cheese"]
+}
+
+test "a pinch on two visitors draws nothing" {
+  tab = open_tab("/")
+  tab.finger_down(card("mice"), 30.0, 30.0, finger: 1)
+  tab.finger_down(card("cats"), 30.0, 30.0, finger: 2)
+  tab.finger_move(card("cats"), 15.0, 30.0, finger: 2)
+  tab.finger_move(card("mice"), 45.0, 30.0, finger: 1)
+  tab.finger_up(finger: 1)
+  tab.finger_up(finger: 2)
+  expect arrows(tab) == []
+}
