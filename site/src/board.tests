@@ -89,3 +89,34 @@ test "a pinch on two visitors draws nothing" {
   tab.finger_up(finger: 2)
   expect arrows(tab) == []
 }
+
+test "with another finger on the board, a drag draws its own link or none" {
+  set_time_limit(240s)
+  other = each(card("sweeper"), card("ants"), card("bread"), css(".board .links"))
+  tab = open_tab("/")
+  for finger in each([1, 2], [2, 1]) {
+    tab.finger_down(if finger == 1 { card("cats") } else { other }, 30.0, 30.0, finger: finger)
+  }
+
+  tab.finger_move(card("fish"), 30.0, 30.0, finger: 1)
+  tab.finger_move(other, 33.0, 30.0, finger: 2)
+  for finger in each([1, 2], [2, 1]) { tab.finger_up(finger: finger) }
+  drawn = arrows(tab)
+  expect drawn == [] or drawn == ["the cats eat fish"]
+
+  draw(tab, "mice", "cheese")
+  expect arrows(tab) == drawn + ["the mice eat cheese"]
+}
+
+test "wherever a press is called off and let go, the board is as it was" {
+  set_time_limit(240s)
+  tab = open_tab("/")
+  before = tab.screen()
+  tab.point_at(card("cats"), 20.0, 20.0)
+  tab.pointer_down()
+  tab.point_at(card(each("cats", "fish")), 25.0, 25.0)
+  tab.press("escape")
+  tab.point_at(card(each("cats", "mice", "fish")), 30.0, 30.0)
+  tab.pointer_up()
+  expect tab.screen() == before
+}
