@@ -7,18 +7,22 @@ import ../web_layout { Node, link_to, node_at }
 import ../words
 import ./diagram { Card, Links }
 
-// `tip` is none until the pointer has left the card, since until then the press may be a click.
-data Drag { from: Visitor, tip: Point? = none }
+// `pointer` is the id of the finger or mouse that began it. `tip` is none until that has left the
+// card, since until then the press may be a click.
+data Drag { pointer: Int, from: Visitor, tip: Point? = none }
 
 const instructions = "Drag from a visitor to a food that it takes, or to a visitor that it scares. Or click one and then the other."
 
 pub view Board() {
   var chosen: Visitor? = none
   var drag: Drag? = none
-  var was_dragged = false
+  var is_press_spent = false
   var hint: Text = instructions
 
-  fn let_go() { (@chosen, @drag, @hint) = (none, none, instructions) }
+  fn let_go() {
+    if @drag is not none { @is_press_spent = true }
+    (@chosen, @drag, @hint) = (none, none, instructions)
+  }
 
   fn connect(from: Visitor, target: Node) {
     let_go()
@@ -45,27 +49,39 @@ pub view Board() {
     }
   }
 
-  fn follow(pointer: Point) {
+  fn press(node: Node, event: PointerEvent) {
+    // A second finger means a pinch or a slip, and neither should draw.
+    if @drag is some(held) and held.pointer != event.id { return let_go() }
+    @is_press_spent = false
+    if node is :visitor(from) and event.button == 0 { @drag = Drag { pointer: event.id, from } }
+  }
+
+  fn follow(event: PointerEvent) {
     held = @drag else return
-    if held.tip is not none or node_at(pointer) != some(:visitor(held.from)) {
-      @drag = Drag { ..held, tip: pointer }
+    if held.pointer != event.id { return }
+    tip = Point {
+      x: event.x * web_layout.width / event.width,
+      y: event.y * web_layout.height / event.height,
+    }
+
+    if held.tip is not none or node_at(tip) != some(:visitor(held.from)) {
+      @drag = Drag { ..held, tip }
     }
   }
 
-  fn drop() {
-    held = @drag.take() else return
-    tip = held.tip else return
-    @was_dragged = true
-    if node_at(tip) is some(target) { connect(held.from, target) } else { let_go() }
+  fn drop(event: PointerEvent) {
+    held = @drag else return
+    if held.pointer != event.id { return }
+    match held.tip {
+      none => @drag = none
+      some(tip) => if node_at(tip) is some(target) { connect(held.from, target) } else { let_go() }
+    }
   }
 
   <div
     class="board"
-    on.pointermove={follow(Point {
-      x: event.x * web_layout.width / event.width,
-      y: event.y * web_layout.height / event.height,
-    })}
-    on.pointerup={drop()}
+    on.pointermove={follow(event)}
+    on.pointerup={drop(event)}
     on.pointercancel={let_go()}
     on.keydown.escape={let_go()}
   >
@@ -80,13 +96,10 @@ pub view Board() {
         class.target={
           (@drag?.from else @chosen) is some(from) and link_to(from, node).is_possible()
         }
-        on.pointerdown={
-          @was_dragged = false
-          if node is :visitor(from) and event.button == 0 { @drag = Drag { from } }
-        }
+        on.pointerdown={press(node, event)}
         on.pointermove={}
-        // A drag with a mouse ends in a click on the card where it began.
-        on.click={if not @was_dragged or event.click_count == 0 { click(node) }}
+        // A drag with a mouse ends in a click on the card where it began, even if it was called off.
+        on.click={if not @is_press_spent or event.click_count == 0 { click(node) }}
       />
     }
   </div>
