@@ -65,6 +65,16 @@ test "there are five nights, and an impatient click spends none of them" {
   expect tab.count(css(".strip button")) == 0
 }
 
+test "a double tap that sets up a night doesn't spend it" {
+  tab = open_tab("/")
+  pass_night(tab)
+  tab.tap("Set up night 2")
+  wait(150ms)
+  tab.tap(css(".strip button"))
+  wait(9s)
+  expect tab.texts(css(".sky h2")) == ["Night 2 of 5"]
+}
+
 test "a reload in the dark spends no night" {
   tab = open_tab("/")
   tab.click("Let night fall")
