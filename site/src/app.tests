@@ -75,6 +75,28 @@ test "a double tap that sets up a night doesn't spend it" {
   expect tab.texts(css(".sky h2")) == ["Night 2 of 5"]
 }
 
+type Press = click | tap | enter | space
+
+test "a run of quick presses moves the study on by one step, even if it outlasts the dark" {
+  set_time_limit(120s)
+  tab = open_tab("/")
+  (lamp, press) = (css(".strip button"), each(Press.all))
+  for heading in ["Dawn after night 1", "Night 2 of 5"] {
+    for _ in 0..10 {
+      match press {
+        :click => tab.double_click(lamp)
+        :tap => tab.tap(lamp)
+        :enter | :space => tab.press_in(lamp, press.name)
+      }
+
+      wait(400ms)
+    }
+
+    wait(3s)
+    expect tab.texts(css(".sky h2")) == [heading]
+  }
+}
+
 test "a reload in the dark spends no night" {
   tab = open_tab("/")
   tab.click("Let night fall")
