@@ -11,6 +11,7 @@ pub fn open_study(saved: Study, browser: Str = "tab") -> BrowserTab {
 }
 
 pub fn pass_night(tab: BrowserTab) {
+  wait(1s)  // Any sooner after "Set up night…", and this would be half of a double press.
   tab.click("Let night fall")
   wait(3s)
 }

@@ -53,6 +53,7 @@ test "presenting waits for a dawn, warns of doubts, and can be called off" {
   draw_nearly_all(tab)
   draw(tab, "mice", "ants")
   tab.click("Set up night 2")
+  wait(1s)
   tab.click("Let night fall")
   expect tab.is_disabled("Present my web")
   wait(3s)

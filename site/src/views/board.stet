@@ -98,7 +98,8 @@ pub view Board() {
         }
         on.pointerdown={press(node, event)}
         on.pointermove={}
-        // A drag with a mouse ends in a click on the card where it began, even if it was called off.
+        // A drag with a mouse ends in a click on the card where it began, even if it was called
+        // off.
         on.click={if not @is_press_spent or event.click_count == 0 { click(node) }}
       />
     }

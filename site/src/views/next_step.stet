@@ -4,6 +4,8 @@ import ../game
 import ../rules/study { Study }
 import ../words
 
+const quick_press_ms = 500.0
+
 fn advice(current: Study, is_settled: Bool) -> Str {
   match current.phase {
     :dusk if current.nights.is_empty() => "The market has closed. Who comes for the scraps? Choose who may enter each cage, or try these three as they stand."
@@ -17,8 +19,18 @@ fn advice(current: Study, is_settled: Bool) -> Str {
 }
 
 pub view NextStep() {
+  var last_press: F64? = none
   live is_dusk = game.current.phase == :dusk
   live news = game.surprises.first_where(it => it.night() == game.current.nights.size)
+
+  // One button does both jobs, so it keeps the focus. Only the first of a run of quick presses
+  // counts, or the second would spend a night on cages that haven't been set.
+  fn press(event: PointerEvent) {
+    is_quick = @last_press is some(last) and event.time_stamp - last < quick_press_ms
+    @last_press = event.time_stamp
+    if is_quick or event.click_count > 1 { return }
+    if @is_dusk { game.pass_night() } else { game.begin_evening() }
+  }
 
   <footer class="strip">
     <p role="status">
@@ -32,15 +44,7 @@ pub view NextStep() {
       }
     </p>
     if game.current.has_nights_left() {
-      // One button does both jobs, so it keeps the focus. A double click mustn't spend a night.
-      <button
-        class="lamp"
-        aria-disabled={game.is_dark}
-        on.click={
-          if event.click_count > 1 { return }
-          if @is_dusk { game.pass_night() } else { game.begin_evening() }
-        }
-      >
+      <button class="lamp" aria-disabled={game.is_dark} on.click={press(event)}>
         if @is_dusk {
           <Icon name={icons.moon}/>
           "Let night fall"
