@@ -1,4 +1,4 @@
-import test_tabs { css, open_tab, wait }
+import test_tabs { BrowserTab, css, open_tab, wait }
 import ./helpers { arrows, draw, open_study, pass_night, present }
 import ./rules/square { Place, Square }
 import ./rules/study { Study }
@@ -70,6 +70,21 @@ test "a replay ends when another tab starts a new square" {
   tab.click("New square")
   tab.click("Start")
   expect other.is_visible("Night 1 of 5")
+}
+
+fn start_village(tab: BrowserTab, number: Int) {
+  tab.click("New square")
+  tab.type(css("dialog [inputmode]"), "{number}")
+  tab.click("Start")
+}
+
+test "starting the same square again ends its replay" {
+  tab = open_tab("/")
+  pass_night(tab)
+  tab.click("Set up night 2")
+  tab.click("Act it out")
+  start_village(tab, 216)
+  expect tab.texts(css(".sky h2")) == ["Night 1 of 5"] and tab.count(css(".cage")) == 3
 }
 
 test "a damaged save gives the first square" {
