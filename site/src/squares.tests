@@ -1,5 +1,5 @@
 import test_tabs { BrowserTab, css, open_tab, wait }
-import ./helpers { arrows, draw, open_study, pass_night, present }
+import ./helpers { arrows, card, draw, open_study, pass_night, present }
 import ./rules/square { Place, Square }
 import ./rules/study { Study }
 import ./words
@@ -85,6 +85,35 @@ test "starting the same square again ends its replay" {
   tab.click("Act it out")
   start_village(tab, 216)
   expect tab.texts(css(".sky h2")) == ["Night 1 of 5"] and tab.count(css(".cage")) == 3
+}
+
+type Activity = drawing | dark | acting_at_dawn | acting_at_dusk | watching_the_truth
+
+fn busy_with(activity: Activity) -> BrowserTab {
+  var study = Study(Square { place: :village, number: 216 })
+  if activity != :drawing { study.pass_night() }
+  if activity is :dark | :acting_at_dusk { study.begin_evening() }
+  tab = open_study(study)
+  tab.set_frame_rate(4)
+  draw(tab, "mice", "cheese")
+  tab.click(card("cats"))
+  match activity {
+    :drawing => {}
+    :dark => tab.click("Let night fall")
+    :acting_at_dawn | :acting_at_dusk => tab.click("Act it out")
+    :watching_the_truth => present(tab)
+  }
+
+  tab
+}
+
+test "nothing of the old study shows in a new one, whichever square and tab it starts in" {
+  set_time_limit(240s)
+  tab = busy_with(each(Activity.all))
+  square = Square { place: :village, number: each(216, 344) }
+  start_village(if each(false, true) { open_tab("/") } else { tab }, square.number)
+  wait(3s)
+  expect tab.screen() == open_study(Study(square), browser: "fresh").screen()
 }
 
 test "a damaged save gives the first square" {
