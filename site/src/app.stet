@@ -36,7 +36,7 @@ view Page() {
     <main>
       <Scene/>
       <FieldNotes/>
-      <WebPanel key={game.current.square} on.move_on={@popup = :new_square}/>
+      <WebPanel on.move_on={@popup = :new_square}/>
     </main>
   </div>
   <div class="light">

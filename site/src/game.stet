@@ -14,8 +14,11 @@ const first_square = Square { place: :village, number: 216 }
 
 const darkness = 2.6s
 
-// A night that's falling here is called off if another tab moves on, or it would be spent twice.
-live saved = storage.slot("study", Study(first_square), on.outside_change: pass_night.stop())
+live saved = storage.slot("study", Study(first_square), on.outside_change: note_replacement())
+
+// How often the study has been replaced, by a fresh start or by another tab's move. The square
+// doesn't show that, since it may be the same one.
+pub var replacements = 0
 
 pub live current = @saved.value
 pub live is_dark = pass_night.running
@@ -32,6 +35,12 @@ pub live fitting_webs = count_fitting_webs(@entries)
 
 // The views only get the hidden web from here, once the player's own can't be changed.
 pub live revealed: Web? = @disclosed.revealed
+
+// A night that's falling is called off, since it was meant for the old study.
+fn note_replacement() {
+  pass_night.stop()
+  @replacements += 1
+}
 
 // A tab that was frozen has missed what other tabs saved, and its move was meant for the study that
 // it shows. So the move is only made if that's still the saved one.
@@ -64,6 +73,6 @@ pub fn toggle_link(link: Link) { make(it => it.toggle_link(link)) }
 pub fn present() { make(it => it.present()) }
 
 pub fn start(chosen: Square) {
-  pass_night.stop()
+  note_replacement()
   make(it => it = Study(chosen))
 }

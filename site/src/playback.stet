@@ -47,7 +47,7 @@ pub fn seek(to: F64) { (@clock, @is_playing) = (to, false) }
 
 // The study can move on in another tab too, so this follows its state and not the buttons.
 task follow_study {
-  restart on game.current.square, game.current.phase
+  restart on game.current.square, game.current.phase, game.current.nights
 
   if game.revealed is none { close() } else { show(1, :truth) }
 }

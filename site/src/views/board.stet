@@ -24,6 +24,12 @@ pub view Board() {
     (@chosen, @drag, @hint) = (none, none, instructions)
   }
 
+  task forget_old_study {
+    restart on game.replacements
+
+    let_go()
+  }
+
   fn connect(from: Visitor, target: Node) {
     let_go()
     link = link_to(from, target)
