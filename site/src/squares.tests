@@ -51,6 +51,13 @@ test "the picker refuses a bad number, and warns before it throws a study away" 
   expect tab.is_visible("Dawn after night 1")
 }
 
+test "the picker warns before it throws away a drawing from before the first night" {
+  tab = open_tab("/")
+  draw(tab, "cats", "fish")
+  tab.click("New square")
+  expect tab.is_visible(warning)
+}
+
 test "a night that's falling isn't spent in the next square" {
   tab = open_tab("/")
   tab.click("Let night fall")
