@@ -1,5 +1,6 @@
 import test_tabs { BrowserTab, css, open_tab, wait }
 import ./helpers { arrows, card, draw, open_study, pass_night, present }
+import ./rules/cage { Cage }
 import ./rules/square { Place, Square }
 import ./rules/study { Study }
 import ./words
@@ -56,6 +57,20 @@ test "the picker warns before it throws away a drawing from before the first nig
   draw(tab, "cats", "fish")
   tab.click("New square")
   expect tab.is_visible(warning)
+}
+
+test "the picker warns just when the player has made something, and hasn't presented it" {
+  set_time_limit(120s)
+  var study = Study(Square { place: :village, number: 216 })
+  (sets_cage, draws, passes_night) = (each(false, true), each(false, true), each(false, true))
+  presents = passes_night and each(false, true)
+  if sets_cage { study.set_cage(:b, Cage([:ants])) }
+  if draws { study.toggle_link(:takes(:cats, :fish)) }
+  if passes_night { study.pass_night() }
+  if presents { study.present() }
+  tab = open_study(study)
+  tab.click("New square")
+  expect tab.is_visible(warning) == ((sets_cage or draws or passes_night) and not presents)
 }
 
 test "a night that's falling isn't spent in the next square" {
