@@ -104,6 +104,9 @@ pub fn Study.toggle_link(edit self, link: Link) {
   @sketch = if @sketch.has(link) { @sketch.without(link) } else { @sketch.plus(link) }
 }
 
+// Whether the player has made anything that she hasn't yet presented.
+pub fn Study.is_under_way(self) -> Bool { @phase != :presented and self != Study(@square) }
+
 pub fn Study.can_present(self) -> Bool { @phase != :presented and not @nights.is_empty() }
 
 pub fn Study.present(edit self) {

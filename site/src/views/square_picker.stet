@@ -49,7 +49,7 @@ pub view SquarePicker(on.close) {
           "From 1 to {max_number}. A friend who picks the same kind and number gets the same web."
         </small>
       </label>
-      if game.current.can_present() {
+      if game.current.is_under_way() {
         <p class="alert warning">
           "This throws away your unfinished study of {game.current.square.title()}."
         </p>
