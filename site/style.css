@@ -82,10 +82,19 @@ dialog { width: 34rem; background: var(--paper); color: var(--ink); }
 .from-mice { --visitor: #a4639a; }
 .from-ants { --visitor: #93291c; }
 
-/* Pointing at a visitor picks its own arrows out of the tangle. */
+/* Pointing at a visitor, or tabbing to it, picks its own arrows out of the tangle. */
 .arrow { transition: opacity 0.15s; }
 
+.board:has(:focus-visible .from-sweeper) .arrow:not(.from-sweeper),
+.board:has(:focus-visible .from-cats) .arrow:not(.from-cats),
+.board:has(:focus-visible .from-pigeons) .arrow:not(.from-pigeons),
+.board:has(:focus-visible .from-mice) .arrow:not(.from-mice),
+.board:has(:focus-visible .from-ants) .arrow:not(.from-ants) { opacity: 0.3; }
+
 @media (hover: hover) {
+  /* The pointer's choice outranks the keyboard's, or together they'd fade every arrow. */
+  .board:has(.node .face:not(.dish):hover) .arrow { opacity: 1; }
+
   .board:has(.node .from-sweeper:hover) .arrow:not(.from-sweeper),
   .board:has(.node .from-cats:hover) .arrow:not(.from-cats),
   .board:has(.node .from-pigeons:hover) .arrow:not(.from-pigeons),
