@@ -145,6 +145,19 @@ test "a damaged save gives the first square" {
   expect tab.is_visible("Village green no. 216")
 }
 
+test "play goes on after a damaged save, and while nothing can be saved" {
+  tab = open_tab("/")
+  if each(false, true) { tab.store(:local, "study", `{"square": 3}`) }
+  tab.reload()
+  tab.set_storage_full(each(false, true))
+  pass_night(tab)
+  draw(tab, "cats", "fish")
+  draw(tab, "mice", "cheese")
+  expect tab.is_visible("Dawn after night 1") and arrows(tab).size == 2
+  start_village(tab, 344)
+  expect tab.is_visible("Village green no. 344") and arrows(tab) == []
+}
+
 test "the help gives each visitor's hour and helping" {
   tab = open_tab("/")
   tab.click("How to play")
