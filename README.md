@@ -19,6 +19,15 @@ There are 999 squares of each of three kinds. The study that you're on is saved 
 
 It's written in Stet, whose pages are experimental. It has only been tried in Chromium.
 
+## Open questions
+
+- **Should a square whose answer has been seen earn stars again?** It does now, since any square can
+  be started over. The web can also be read in a debugger. The stars aren't kept or shared.
+- **Should the player be told when a save can't be read?** The first square starts without a word,
+  and the old text is kept under "study.unread".
+- **Should "Webs that are still possible" use the kind of square?** It doesn't, so a player who
+  reasons from the kind may be sure of her web before the page is.
+
 ## How a night works
 
 The brief leaves these open, so they're this page's own choices.
@@ -52,7 +61,7 @@ view draws. Each covers the calls that return: that they do is only tested.
 - **The notebook has each cage of each night, with the counts that the night left.** A web "fits" a
   cage just when it would give all four. A cage is called a repeat just when an earlier one had the
   same doors and piles, and then it can show nothing new. Each "Backward!" comes from two cages that
-  show it. That each is noted once, for its first night, is only tested. (`notebook.stet`)
+  show it. That none is missed, and that each is noted once, is only tested. (`notebook.stet`)
 - **The number of possible webs is exact,** for any notebook and any piles. (`census.stet`) The
   hidden web is always among them, and a drawing that's called the only one left is marked as
   right. (`standing.stet`)
@@ -64,8 +73,8 @@ view draws. Each covers the calls that return: that they do is only tested.
 - **A study has at most five nights.** None of its methods, even a new one, can change a past night,
   change the cages except at dusk, or change anything once the web is presented. Setting a cage, a
   door, a pile or a link changes that one alone. (`study.stet`, `cage.stet`) The page presents a web
-  only after a yes to its question, though that proof rests on Stet's experimental model of a page.
-  (site/src/app.stet)
+  only after a yes in a dialog, though that proof rests on Stet's experimental model of a page.
+  (site/src/app.stet) That it's the web she was asked about is checked as the page runs.
 - **The marking finds no errors just when the drawing has exactly the hidden links,** and only then
   are there stars: three within three nights, two in four, and one in five. (`verdict.stet`)
 - A replay's story has each visitor shut out, scared off or let in as it was that night, with its
@@ -76,7 +85,8 @@ view draws. Each covers the calls that return: that they do is only tested.
 - Each of the 2,997 squares gets made, and has the web that it has always had, by a recorded digest.
   The browser is checked to make the same webs for six of them.
 - All 2,997 can be solved from the counts alone, with the fifteen cages that five nights allow.
-  Whether each can be solved in three nights hasn't been checked.
+  A search that isn't among the tests found, for each, nine cages that leave only its web, so three
+  stars are never out of reach. Finding those cages without knowing the web can take luck.
 - A replay shows each scrap once, sends it to whoever took it, and ends on the count at dawn.
 - All that the page shows and does: the figures, the drawing, the stars, saving, two tabs at once,
   and narrow screens. One study of five nights, with uneven piles, has its figures read back.
@@ -93,6 +103,13 @@ first square instead.
 
 A move is only made if the saved study is the one on the screen. A tab that has missed another's
 moves catches up instead, and says so. The compiler lets no save go around that check.
+
+## The controls
+
+- Presses on the night's button that are less than half a second apart count as one.
+- Escape, or a second finger on a card, calls off a drag.
+- "New square" warns if the study has a night, a link or a changed cage, and hasn't been presented.
+- A move in another tab calls off a night that's falling, and a link that's half drawn.
 
 ## The code
 
