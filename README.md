@@ -74,7 +74,7 @@ view draws. Each covers the calls that return: that they do is only tested.
   change the cages except at dusk, or change anything once the web is presented. Setting a cage, a
   door, a pile or a link changes that one alone. (`study.stet`, `cage.stet`) The page presents a web
   only after a yes in a dialog, though that proof rests on Stet's experimental model of a page.
-  (site/src/app.stet) That it's the web she was asked about is checked as the page runs.
+  (site/src/app.stet) That it's the same web that was asked about is checked as the page runs.
 - **The marking finds no errors just when the drawing has exactly the hidden links,** and only then
   are there stars: three within three nights, two in four, and one in five. (`verdict.stet`)
 - A replay's story has each visitor shut out, scared off or let in as it was that night, with its
