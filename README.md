@@ -8,9 +8,10 @@ come to the square. Who takes which scraps, and who scares whom? You only see wh
 3. **Draw your web,** by dragging from a visitor or by two clicks. The notebook checks it against
    every count, and "Act it out" plays a night as your web tells it.
 4. **Present it** within five nights, and watch what really happened. The exact web within three
-   nights earns three stars.
+   nights earns three stars, or two if you took a hint or suggested cages.
 
-There are 999 squares of each of three kinds. The study that you're on is saved in the browser.
+There are 999 squares of each of three kinds. The study that you're on is saved in the browser. A
+square that's started over is a fresh study, with all its stars.
 
     stet run --watch    # serves the page at http://127.0.0.1:8080
     stet test           # needs Node 22.15 or later, and Chromium
@@ -18,15 +19,6 @@ There are 999 squares of each of three kinds. The study that you're on is saved 
     stet release        # writes the site to site/dist
 
 It's written in Stet, whose pages are experimental. It has only been tried in Chromium.
-
-## Open questions
-
-- **Should a square whose answer has been seen earn stars again?** It does now, since any square can
-  be started over. The web can also be read in a debugger. The stars aren't kept or shared.
-- **Should the player be told when a save can't be read?** The first square starts without a word,
-  and the old text is kept under "study.unread".
-- **Should "Webs that are still possible" use the kind of square?** It doesn't, so a player who
-  reasons from the kind may be sure of her web before the page is.
 
 ## How a night works
 
@@ -39,6 +31,37 @@ The brief leaves these open, so they're this page's own choices.
 - A cage holds up to 24 scraps, and up to 12 of one food.
 - At most one visitor takes nothing. "Webs that are still possible" counts every web that keeps this
   rule, has no link that no cage could show, and fits the notebook. It ignores the kind of square.
+- "Backward!" is noted once for each visitor and food. Foods that the same two cages show share a note.
+
+## The chart, hints and suggested cages
+
+These must always hold:
+
+- A hint is never wrong, and the cages that it shows are enough to prove it.
+- Help knows only what the player knows. The same notebook and chart get the same hints and
+  suggestions, whatever the hidden web or the kind of square.
+- A study that took help never earns three stars.
+
+**The chart** has all 30 links: who takes what, and then who scares whom. Each is drawn, crossed out
+or blank. The drawn ones are the web's arrows. Crosses are only notes, which fitting, acting out and
+marking treat as blank. They're saved, and can't change after presenting.
+
+**"Hint"** works from the first dawn until presenting, except while night falls. A link is settled
+if it's in every web that's still possible, or in none, and otherwise it's open. A hint names a
+settled link that's marked the wrong way, or else a blank one that's there, or else a blank one that
+isn't. Within each of those groups, links that one cage settles come first, and then the chart's
+order decides. It shows that one cage, or else cages that settle the link with none to spare, and
+prefers earlier cages. It goes when the chart or the notebook changes. With nothing to name, it says
+how many links are open.
+
+**"Suggest cages"** sets all three cages at any dusk. Whatever they show, fewer webs are possible
+afterward. After the first night as it's set, suggestions alone leave one web by the fifth dawn in
+every square, and by the fourth in nine of ten. If only one web is left, it says so and changes
+nothing. Both kinds of help answer within a second.
+
+**Help has a price.** Once a hint has named a link, or a suggestion has set the cages, the study
+earns two stars at most. That's saved with the study. The chart is free, and so is an answer with
+nothing to offer. Older saves open with no crosses and no help used.
 
 ## What's proved
 
@@ -99,7 +122,7 @@ shares a mistake with the code.
 ## What's checked as the page runs
 
 A saved study that breaks the limits on nights, piles or links isn't loaded, and the page starts the
-first square instead.
+first square instead, without a message. The old text is kept under "study.unread".
 
 A move is only made if the saved study is the one on the screen. A tab that has missed another's
 moves catches up instead, and says so. The compiler lets no save go around that check.
@@ -108,7 +131,8 @@ moves catches up instead, and says so. The compiler lets no save go around that 
 
 - Presses on the night's button that are less than half a second apart count as one.
 - Escape, or a second finger on a card, calls off a drag.
-- "New square" warns if the study has a night, a link or a changed cage, and hasn't been presented.
+- "New square" warns if the study has a night, a link, a cross or a changed cage, or has taken help,
+  and hasn't been presented.
 - A move in another tab calls off a night that's falling, and a link that's half drawn.
 
 ## The code
