@@ -1,5 +1,7 @@
 import test_tabs { css, open_tab }
-import ./helpers { draw, pass_night, run_three_nights }
+import ./helpers { draw, open_study, pass_night, run_three_nights }
+import ./rules/square { Square }
+import ./rules/study { Study }
 
 with test_tabs
 
@@ -39,6 +41,14 @@ test "a backward effect is pointed out at the dawn that shows it, and kept in th
   pass_night(tab)
   expect not tab.has_text(css(".strip p"), "Backward!")
   expect tab.texts(css(".surprise")) == [note]
+}
+
+test "the foods that the same two cages show running backward share one note" {
+  tab = open_study(Study(Square { place: :city, number: 14 }))
+  pass_night(tab)
+  note = "Backward! Shutting out the cats left less bread, cheese, fish and apple: 4, 4, 0 and 0 in cage 1B, against 6, 6, 2 and 2 in cage 1A."
+  expect tab.texts(css(".surprise")) == [note]
+  expect tab.texts(css(".strip p")) == ["{note} Who was freed to feast?"]
 }
 
 test "a cage that repeats an earlier one says so" {

@@ -1,8 +1,8 @@
 // Phrases that the page builds from the game's values.
 import ./rules/cage { Cage }
-import ./rules/cast { Visitor }
+import ./rules/cast { Food, Visitor }
 import ./rules/evidence { tell_apart }
-import ./rules/notebook { Surprise }
+import ./rules/notebook { Entry, Surprise }
 import ./rules/web { Link, Web }
 
 // Joins words as in "cats, mice and ants".
@@ -37,8 +37,14 @@ pub fn clause(link: Link) -> Text {
 }
 
 pub fn backward(surprise: Surprise) -> Text {
-  Surprise { outsider, food, open, fenced } = surprise
-  "Shutting out the {outsider.name} left less {food.name}, not more: {fenced.left(food)} in cage {fenced.tag()}, against {open.left(food)} in cage {open.tag()}."
+  Surprise { outsider, foods, open, fenced } = surprise
+  names = listed(foods.map(food => food.name.text()))
+  contrast = if foods.size == 1 { ", not more" } else { "" }
+  "Shutting out the {outsider.name} left less {names}{contrast}: {counts_in(fenced, foods)}, against {counts_in(open, foods)}."
+}
+
+fn counts_in(entry: Entry, foods: [Food]) -> Text {
+  "{listed(foods.map(food => "{entry.left(food)}"))} in cage {entry.tag()}"
 }
 
 // An experiment that would have shown whether a link is in the hidden web.

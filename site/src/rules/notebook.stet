@@ -80,8 +80,8 @@ fn differing_doors(one: Cage, other: Cage) -> List<Visitor> {
   Visitor.all.filter(visitor => one.admits(visitor) != other.admits(visitor))
 }
 
-// An effect that ran backward: shutting a visitor out left less of a food, and not more.
-pub data Surprise { outsider: Visitor, food: Food, open: Entry, fenced: Entry }
+// An effect that ran backward: shutting a visitor out left less of these foods, and not more.
+pub data Surprise { outsider: Visitor, foods: List<Food>, open: Entry, fenced: Entry }
 
 pub fn Surprise.night(self) -> Int { max(@open.night, @fenced.night) }
 
@@ -90,8 +90,10 @@ spec fn Surprise.is_real(self) -> Bool {
     and (every it: Visitor {
       @fenced.cage.admits(it) == (@open.cage.admits(it) and it != @outsider)
     })
-    and @open.cage.pile(@food) == @fenced.cage.pile(@food)
-    and @fenced.left(@food) < @open.left(@food)
+    and not @foods.is_empty()
+    and every food in @foods {
+      @open.cage.pile(food) == @fenced.cage.pile(food) and @fenced.left(food) < @open.left(food)
+    }
 }
 
 spec fn Surprise.is_shown_by(self, entries: [Entry]) -> Bool {
@@ -100,34 +102,35 @@ spec fn Surprise.is_shown_by(self, entries: [Entry]) -> Bool {
   @is_real() and entries.has(@open) and entries.has(@fenced)
 }
 
-// Each visitor and food is mentioned once, for the first night on which it could be seen.
+// Each visitor and food is mentioned once, for the first night on which it could be seen. The foods
+// that the same two cages show are mentioned together.
 pub fn surprises(entries: [Entry]) -> List<Surprise> {
   claim every it in result { it.is_shown_by(entries) }
 
-  all = entries.flat_map(open => entries.flat_map(fenced => compare(open, fenced)))
+  all = entries.flat_map(open => entries.filter_map(fenced => compare(open, fenced)))
   prove every it in all { it.is_shown_by(entries) }
   var firsts = List<Surprise>()
   for surprise in all.sorted_by(it => it.night()) {
     // Only surprises that were found above are kept.
     invariant every it in firsts { it.is_shown_by(entries) }
 
-    if not firsts.any(it => it.outsider == surprise.outsider and it.food == surprise.food) {
-      firsts.push(surprise)
-    }
+    foods = surprise.foods.filter(
+      food => not firsts.any(it => it.outsider == surprise.outsider and it.foods.has(food))
+    )
+    if not foods.is_empty() { firsts.push(Surprise { ..surprise, foods }) }
   }
 
   firsts
 }
 
 // It's only a fair comparison if one door differs, and the piles were the same size.
-fn compare(open: Entry, fenced: Entry) -> List<Surprise> {
-  claim every it in result { it.is_real() and it.open == open and it.fenced == fenced }
+fn compare(open: Entry, fenced: Entry) -> Surprise? {
+  claim if result is some(it) { it.is_real() and it.open == open and it.fenced == fenced }
 
-  [outsider] = differing_doors(open.cage, fenced.cage) else return []
-  if fenced.cage.admits(outsider) { return [] }
-  Food.all
-    .filter(
-      food => open.cage.pile(food) == fenced.cage.pile(food) and fenced.left(food) < open.left(food)
-    )
-    .map(food => Surprise { outsider, food, open, fenced })
+  [outsider] = differing_doors(open.cage, fenced.cage) else return none
+  foods = Food.all.filter(
+    food => open.cage.pile(food) == fenced.cage.pile(food) and fenced.left(food) < open.left(food)
+  )
+  if fenced.cage.admits(outsider) or foods.is_empty() { return none }
+  Surprise { outsider, foods, open, fenced }
 }
