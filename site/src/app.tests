@@ -14,6 +14,18 @@ test "a door opens and shuts in its own cage alone" {
   expect tab.count(css("[data-spot=b] .door.open")) == 4
 }
 
+test "each door has its visitor's sign, at dusk, at dawn and in a replay" {
+  tab = open_tab("/")
+  for step in 0..3 {
+    if step == 1 { pass_night(tab) }
+    if step == 2 { tab.click("Act it out") }
+    for name in ["sweeper", "cats", "pigeons", "mice", "ants"] {
+      expect tab.count(css(".door.from-{name} .sign")) == 3
+      expect tab.count(css("[data-spot=b] .door.open.from-{name}")) == Int(name != "cats")
+    }
+  }
+}
+
 test "a full tray takes more of one food only once it has less of another" {
   tab = open_tab("/")
   expect tab.is_disabled("More fish in cage B")

@@ -2,6 +2,7 @@
 import ../layout { door_x, floor_y, plate_x, shelf_y }
 import ../rules/cage { Cage }
 import ../rules/cast { Food, Visitor }
+import ./figures { Figure }
 
 const dome = "M9 186 V72 Q9 24 130 24 Q251 24 251 72 V186 z"
 
@@ -25,7 +26,7 @@ pub view CageFrame(cage: Cage, letter: Str, label: Str, children: view()) {
       <path d="M{plate_x(food) - 27.0} {shelf_y - 5.0} h54 l-7 5 h-40 z" fill="#f3efe6"/>
     }
     for visitor in Visitor.all {
-      <Door x={door_x(visitor)} is_open={cage.admits(visitor)}/>
+      <Door visitor={visitor} is_open={cage.admits(visitor)}/>
     }
     <circle cx="130" cy="18" r="14" fill="#fbf3df" stroke="#d8b26a" stroke-width="3"/>
     <text x="130" y="24" text-anchor="middle" font-size="17" font-weight="700" fill="#3a2d2a">
@@ -35,9 +36,14 @@ pub view CageFrame(cage: Cage, letter: Str, label: Str, children: view()) {
   </svg>
 }
 
-view Door(x: F64, is_open: Bool) {
-  <g class="door" class.open={is_open} transform="translate({x} {floor_y})">
+// Its owner's picture is on a sign, so that it isn't taken for a visitor who has come in.
+view Door(visitor: Visitor, is_open: Bool) {
+  <g class="door from-{visitor.name}" class.open={is_open} transform="translate({door_x(visitor)} {floor_y})">
     <path class="doorway" d="M-20 0 v-29 a20 20 0 0 1 40 0 v29 z"/>
     <path class="grate" d="M-12 0 v-45 M-4 0 v-48 M4 0 v-48 M12 0 v-45 M-20 -12 h40 M-20 -30 h40"/>
+    <g class="sign" transform="translate(0 -47)">
+      <circle class="plaque" r="12.5"/>
+      <g transform="translate(0 8) scale(0.39)"><Figure visitor={visitor}/></g>
+    </g>
   </g>
 }
