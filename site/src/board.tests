@@ -1,5 +1,8 @@
-import test_tabs { css, open_blank_tab, open_tab }
-import ./helpers { arrows, card, draw }
+import test_tabs { BoundingBox, css, open_blank_tab, open_tab }
+import ./helpers { arrows, card, draw, open_study }
+import ./rules/square { Square }
+import ./rules/study { Study }
+import ./rules/web { possible_links }
 
 with test_tabs
 
@@ -119,4 +122,17 @@ test "wherever a press is called off and let go, the board is as it was" {
   tab.point_at(card(each("cats", "mice", "fish")), 30.0, 30.0)
   tab.pointer_up()
   expect tab.screen() == before
+}
+
+test "no arrow comes near a label, even with the wide halo of a missed one" {
+  var study = Study(Square { place: :village, number: 216 })
+  for link in possible_links { study.toggle_link(link) }
+  tab = open_study(study)
+  tab.resize(each(360, 1366), 900)
+  (labels, lines) = (tab.bounding_boxes(css(".links text")), tab.bounding_boxes(css(".arrow")))
+  expect labels.size == 2 and lines.size == 30
+  for label in labels {
+    margin = BoundingBox { ..label, width: label.width + 5.0 }
+    expect not lines.any(line => line.overlaps(margin))
+  }
 }
