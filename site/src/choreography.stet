@@ -134,4 +134,9 @@ pub fn Frame.tally(self) -> Tally {
   }
 }
 
+// The scraps that the tally has put down to this visitor so far.
+pub fn Frame.taken_by(self, visitor: Visitor) -> List<Bite> {
+  @props.filter(prop => prop.is_gone() and prop.taker == visitor).map(prop => prop.bite)
+}
+
 pub fn Prop.is_gone(self) -> Bool { @taken >= 1.0 }

@@ -80,6 +80,30 @@ test "a replay can be paused, scrubbed, and played again from its end" {
   expect tab.texts(css(".tally"))[0] == "0 eaten + 0 swept + 24 left = 24"
 }
 
+// Adds up the numbers in the lines of a log that have this verb.
+fn logged(lines: [Text], verb: Str) -> Int {
+  lines
+    .filter(line => line.contains(": {verb} "))
+    .sum(line => line.split(' ').list().filter_map(word => word.to_int()).sum())
+}
+
+test "at every moment, the log has reported just the scraps that the tally has counted" {
+  set_time_limit(120s)
+  tab = after_one_night()
+  present(tab)
+  for percent in 0..=100 {
+    tab.type("Time of night", "{percent}")
+    expect tab.texts(css(".tally")) == ["a", "b", "c"].map(spot => {
+      lines = log(tab, spot)
+      (eaten, swept) = (logged(lines, "ate"), logged(lines, "swept up"))
+      "{eaten} eaten + {swept} swept + {24 - eaten - swept} left = 24"
+    })
+  }
+
+  tab.type("Time of night", "10")
+  expect log(tab, "a")[0] == "Sweeper: came in"
+}
+
 test "each night replays its own cages, and holds still for someone who wants less motion" {
   tab = after_one_night()
   tab.set_reduced_motion(true)

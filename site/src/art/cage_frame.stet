@@ -38,7 +38,11 @@ pub view CageFrame(cage: Cage, letter: Str, label: Str, children: view()) {
 
 // Its owner's picture is on a sign, so that it isn't taken for a visitor who has come in.
 view Door(visitor: Visitor, is_open: Bool) {
-  <g class="door from-{visitor.name}" class.open={is_open} transform="translate({door_x(visitor)} {floor_y})">
+  <g
+    class="door from-{visitor.name}"
+    class.open={is_open}
+    transform="translate({door_x(visitor)} {floor_y})"
+  >
     <path class="doorway" d="M-20 0 v-29 a20 20 0 0 1 40 0 v29 z"/>
     <path class="grate" d="M-12 0 v-45 M-4 0 v-48 M4 0 v-48 M12 0 v-45 M-20 -12 h40 M-20 -30 h40"/>
     <g class="sign" transform="translate(0 -47)">

@@ -7,6 +7,7 @@ import ../choreography { Actor, dawn, frame_at }
 import ../playback
 import ../rules/cast { Food }
 import ../rules/notebook { Entry }
+import ../rules/story { Bite }
 import ../words
 
 pub view CageReplay(entry: Entry) {
@@ -23,7 +24,11 @@ pub view CageReplay(entry: Entry) {
         <li class.waiting={not actor.has_arrived}>
           <Portrait visitor={actor.visitor}/>
           <span class="sr-only">"{actor.visitor.label}: "</span>
-          if actor.has_arrived { <Doings actor={actor}/> } else { "due at {actor.visitor.hour}" }
+          if actor.has_arrived {
+            <Doings actor={actor} taken={@frame.taken_by(actor.visitor)}/>
+          } else {
+            "due at {actor.visitor.hour}"
+          }
         </li>
       }
     </ol>
@@ -34,17 +39,18 @@ pub view CageReplay(entry: Entry) {
   </div>
 }
 
-view Doings(actor: Actor) {
+view Doings(actor: Actor, taken: [Bite]) {
   match actor.visit {
     :shut_out => <span class="muted">"shut out"</span>
     :scared(bullies) => <span class="danger">
       "scared off by {words.listed(bullies.map(it => it.name.text()))}"
     </span>
     :came(bites) if bites.is_empty() => "came, and took nothing"
-    :came(bites) => {
+    :came(_) if taken.is_empty() => "came in"
+    :came(_) => {
       if actor.visitor == :sweeper { "swept up" } else { "ate" }
       for food in Food.all {
-        amount = bites.count(bite => bite.food == food)
+        amount = taken.count(bite => bite.food == food)
         if amount > 0 {
           <b>" {amount}"<span class="sr-only">" {food.name}"</span><Morsel food={food}/></b>
         }
