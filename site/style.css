@@ -27,6 +27,11 @@ main > * { scroll-margin-top: 0.5rem; }
 /* The web stays in view beside both the square and the notebook. */
 .web-panel { position: sticky; top: 1rem; grid-area: 1 / 2 / span 2; }
 
+/* With its chart it can be taller than the window, and then it sticks once its foot is in view. */
+@media (height < 70rem) {
+  .web-panel:has(.chart) { top: auto; bottom: 1rem; align-self: end; }
+}
+
 .cage-card {
   display: grid;
   align-content: start;

@@ -3,6 +3,7 @@ import storage
 import widgets/toasts
 import ./rules/cage { Cage }
 import ./rules/census { count_fitting_webs }
+import ./rules/chart { Mark }
 import ./rules/notebook
 import ./rules/secret { Secret }
 import ./rules/square { Square }
@@ -29,6 +30,7 @@ live studied = @current.square
 live secret = Secret(@studied)
 live disclosed = @secret.disclose(@current)
 
+pub live chart = @current.chart()
 pub live entries = @disclosed.entries
 pub live surprises = notebook.surprises(@entries)
 pub live fitting_webs = count_fitting_webs(@entries)
@@ -69,6 +71,8 @@ pub action pass_night() {
 pub fn begin_evening() { make(it => it.begin_evening()) }
 
 pub fn toggle_link(link: Link) { make(it => it.toggle_link(link)) }
+
+pub fn set_mark(link: Link, mark: Mark) { make(it => it.set_mark(link, mark)) }
 
 pub fn present() { make(it => it.present()) }
 

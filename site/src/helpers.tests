@@ -1,5 +1,6 @@
 import json
 import test_tabs { BrowserTab, css, open_blank_tab, wait }
+import ./rules/chart { Mark }
 import ./rules/study { Study }
 
 // Opens the page in a browser that has this study saved.
@@ -30,6 +31,19 @@ pub fn arrows(tab: BrowserTab, selector: Str = ".arrow") -> List<Text> {
     tab.count(css(".board {selector}")),
     i => tab.attribute(css(".board g:nth-child({i + 1} of {selector})"), "aria-label") else "",
   )
+}
+
+// A link's place in the chart, by words such as "the cats take fish".
+pub fn box(statement: Str) -> Text { css(".chart button[aria-label^='{statement}:']") }
+
+// Presses a link in the chart until it has this mark.
+pub fn set_mark(tab: BrowserTab, statement: Str, mark: Mark) {
+  for _ in Mark.all {
+    if tab.name_of(box(statement)) == "{statement}: {mark.label}" { return }
+    tab.click(box(statement))
+  }
+
+  panic("{statement} is never {mark.label}")
 }
 
 // Opens just the named doors of a cage.

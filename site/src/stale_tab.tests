@@ -1,7 +1,7 @@
 // A tab that's frozen in the background misses what other tabs save, and so shows an old study.
 import json
 import test_tabs { BrowserTab, css }
-import ./helpers { draw, open_study, pass_night, present }
+import ./helpers { box, draw, open_study, pass_night, present }
 import ./rules/square { Square }
 import ./rules/study { Study }
 
@@ -25,7 +25,7 @@ test "a yes to presenting one study doesn't end another" {
   expect tab.texts(css("hgroup p, #web-title")) == ["Village green no. 344", "Your food web"]
 }
 
-type Move = door | pile | nightfall | evening | link | presenting | new_square
+type Move = door | pile | nightfall | evening | link | mark | presenting | new_square
 
 fn make(tab: BrowserTab, move: Move) {
   match move {
@@ -34,6 +34,7 @@ fn make(tab: BrowserTab, move: Move) {
     :nightfall => pass_night(tab)
     :evening => tab.click("Set up night 2")
     :link => draw(tab, "cats", "fish")
+    :mark => tab.click(box("the cats take fish"))
     :presenting => present(tab)
     :new_square => {
       tab.click("New square")

@@ -14,6 +14,13 @@ pub type Node = visitor(Visitor) | food(Food)
 pub const nodes: List<Node> =
   Visitor.all.map(it => Node.visitor(it)) + Food.all.map(it => Node.food(it))
 
+pub fn Node.label(self) -> Str {
+  match self {
+    :visitor(visitor) => visitor.label
+    :food(food) => food.label
+  }
+}
+
 pub fn Node.center(self) -> Point {
   match self {
     :visitor(visitor) => Point { x: 40.0 + 80.0 * F64(Int(visitor)), y: 140.0 }

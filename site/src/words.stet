@@ -36,6 +36,26 @@ pub fn clause(link: Link) -> Text {
   }
 }
 
+// A link in the chart's words, such as "the mice take cheese" or "the cats don't scare the ants".
+pub fn statement(link: Link, is_there: Bool = true) -> Text {
+  (verb, object) = match link {
+    :takes(_, food) => ("take", "{food.name}")
+    :scares(_, victim) => ("scare", "the {victim.name}")
+  }
+
+  match (link.source(), is_there) {
+    (:sweeper, true) => "the sweeper {verb}s {object}"
+    (:sweeper, false) => "the sweeper doesn't {verb} {object}"
+    (animals, true) => "the {animals.name} {verb} {object}"
+    (animals, false) => "the {animals.name} don't {verb} {object}"
+  }
+}
+
+expect statement(:takes(:sweeper, :fish)) == "the sweeper takes fish"
+expect statement(:scares(:sweeper, :ants), is_there: false) == "the sweeper doesn't scare the ants"
+expect statement(:scares(:cats, :mice)) == "the cats scare the mice"
+expect statement(:takes(:mice, :bread), is_there: false) == "the mice don't take bread"
+
 pub fn backward(surprise: Surprise) -> Text {
   Surprise { outsider, foods, open, fenced } = surprise
   names = listed(foods.map(food => food.name.text()))

@@ -2,6 +2,7 @@
 import json { Json }
 import ./cage { Cage }
 import ./cast { Visitor }
+import ./chart { Chart, Mark }
 import ./square { Square }
 import ./web { Link, Web }
 
@@ -23,17 +24,20 @@ pub fn Night.cage(self, spot: Spot) -> read Cage { @cages[Int(spot)] }
 pub type Phase = dusk | dawn | presented
 pub Phase is Json
 
-// `plan` is how the cages stand for the coming night, and `sketch` is the player's drawing. The
-// counts aren't kept, since they follow from the square and the cages.
+// `plan` is how the cages stand for the coming night, `sketch` is the player's drawing, and
+// `crosses` are the links that she has ruled out. The counts aren't kept, since they follow from
+// the square and the cages.
 pub type Study {
   pub readonly square: Square,
   pub readonly phase: Phase,
   pub readonly plan: Night,
   pub readonly nights: List<Night>,
   pub readonly sketch: Web,
+  pub readonly crosses: List<Link> = [],
 }
   claim if @phase == :dusk { @nights.size < max_nights } else { 1 <= @nights.size <= max_nights }
   claim every link in @sketch.links { link.is_possible() }
+  claim every link in @crosses { link.is_possible() and not @sketch.has(link) }
   claim every method { follows(old self, self) }
 
 pub Study is Json
@@ -52,7 +56,7 @@ spec fn follows(before: Study, after: Study) -> Bool {
 // The cages start as a worked example: a control, the same without the cats, and the mice alone.
 pub fn Study.new(square: Square) -> Study {
   claim result.square == square and result.phase == :dusk
-  claim result.nights.is_empty() and result.sketch.links.is_empty()
+  claim result.nights.is_empty() and result.sketch.links.is_empty() and result.crosses.is_empty()
 
   cages = [Cage(Visitor.all), Cage([:sweeper, :pigeons, :mice, :ants]), Cage([:mice])]
   Study { square, phase: :dusk, plan: Night { cages }, nights: [], sketch: Web {} }
@@ -71,7 +75,7 @@ pub fn Study.set_cage(edit self, spot: Spot, cage: Cage) {
 pub fn Study.pass_night(edit self) {
   claim @nights == if old @phase == :dusk { old @nights + [old @plan] } else { old @nights }
   claim @phase == if old @phase == :dusk { :dawn } else { old @phase }
-  claim @plan == old @plan and @sketch == old @sketch
+  claim @plan == old @plan and @sketch == old @sketch and @crosses == old @crosses
 
   if @phase != :dusk { return }
   @nights.push(@plan)
@@ -87,11 +91,34 @@ pub fn Study.begin_evening(edit self) {
   if @phase == :dawn and @has_nights_left() { @phase = :dusk }
 }
 
-// Draws a link, or rubs it out if it's there.
+pub fn Study.chart(self) -> Chart { Chart { sketch: @sketch, crosses: @crosses } }
+
+pub fn Study.set_mark(edit self, link: Link, mark: Mark) {
+  claim identical(self, Study { ..old self, sketch: @sketch, crosses: @crosses })
+  claim every other: Link {
+    @chart().mark(other)
+      == if other == link and link.is_possible() and @phase != :presented {
+        mark
+      } else {
+        old @chart().mark(other)
+      }
+  }
+
+  if @phase == :presented or not link.is_possible() { return }
+  @sketch = if mark == :drawn { @sketch.plus(link) } else { @sketch.without(link) }
+  @crosses.retain(other => other != link)
+  if mark == :crossed { @crosses.push(link) }
+}
+
+// Draws a link in place of any cross, or rubs it out if it's there.
 pub fn Study.toggle_link(edit self, link: Link) {
   // The drawing can't be mended once the answer has been seen.
   claim if old @phase == :presented { identical(self, old self) }
-  claim identical(self, Study { ..old self, sketch: @sketch })
+  claim identical(self, Study { ..old self, sketch: @sketch, crosses: @crosses })
+  claim every other: Link {
+    @crosses.has(other) == (old @crosses.has(other) and (other != link or @phase == :presented))
+  }
+
   claim if @phase != :presented and link.is_possible() {
     every other: Link {
       @sketch.has(other) == (old @sketch.has(other) != (other == link))
@@ -100,8 +127,7 @@ pub fn Study.toggle_link(edit self, link: Link) {
     @sketch == old @sketch
   }
 
-  if @phase == :presented or not link.is_possible() { return }
-  @sketch = if @sketch.has(link) { @sketch.without(link) } else { @sketch.plus(link) }
+  @set_mark(link, if @sketch.has(link) { :blank } else { :drawn })
 }
 
 // Whether the player has made anything that she hasn't yet presented.

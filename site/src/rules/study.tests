@@ -41,7 +41,7 @@ test "the cages can't be changed at dawn" {
   expect study.plan.cages == [Cage(Visitor.all), Cage([:ants]), Cage([:mice])]
 }
 
-type Move = set(Spot, Cage) | pass_night | begin_evening | toggle(Link) | present
+type Move = set(Spot, Cage) | pass_night | begin_evening | toggle(Link) | mark(Link, Mark) | present
 
 fn make(edit study: Study, move: Move) {
   match move {
@@ -49,6 +49,7 @@ fn make(edit study: Study, move: Move) {
     :pass_night => study.pass_night()
     :begin_evening => study.begin_evening()
     :toggle(link) => study.toggle_link(link)
+    :mark(link, mark) => study.set_mark(link, mark)
     :present => study.present()
   }
 }
@@ -70,4 +71,16 @@ test "a saved study that breaks the rules isn't read" {
   saved = json.encode(Study(green))
   expect json.try_decode<Study>(saved.replace("dusk", "dawn")) is none
   expect json.try_decode<Study>(saved.replace("[6,6,6,6]", "[7,6,6,6]")) is none
+}
+
+test "a link is never both drawn and crossed out, and its mark is fixed by presenting" {
+  var study = Study(green)
+  (link, first, second) = (Link.scares(:cats, :mice), each(Mark.all), each(Mark.all))
+  study.set_mark(link, first)
+  study.set_mark(link, second)
+  study.pass_night()
+  study.present()
+  study.set_mark(link, first)
+  expect study.sketch.links == if second == :drawn { [link] } else { [] }
+  expect study.crosses == if second == :crossed { [link] } else { [] }
 }

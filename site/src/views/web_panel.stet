@@ -4,6 +4,7 @@ import ../game
 import ../playback
 import ../rules/standing { Standing, standing_of }
 import ./board { Board }
+import ./link_chart { LinkChart }
 import ./report { Report }
 
 live fitting = game.entries.count(entry => entry.fits(game.current.sketch))
@@ -59,6 +60,7 @@ pub view WebPanel(on.move_on) {
           "Present my web"
         </button>
       </footer>
+      <LinkChart/>
     }
   </section>
 }
