@@ -1,8 +1,8 @@
-// How many webs could still be the hidden one, given the notebook.
+// How many webs could still be the hidden one, given the notebook, and what they agree on.
 //
 // There are a billion webs, which is too many to try one by one. But once the scares are chosen,
 // the guests in each cage are known, and each food's takers can be chosen by themselves.
-import ./cage { Cage }
+import ./cage { Cage, PileSize }
 import ./cast { Food, Visitor, adds_one_bit, has_bit, is_choice, subsets }
 import ./evidence { FairWeb, diets_always_show, is_fair, look_alike }
 import ./night { guests, is_in_order, left_over, sum_in_order, wanted }
@@ -108,6 +108,50 @@ pub proof fn no_web_goes_uncounted(entries: [Entry], one: Web, other: Web) {
   }
 
   both_are_in_the_total(entries, one, other)
+}
+
+// Whether a link is in every web that the notebook allows, or else in none of them.
+pub spec fn settles(entries: [Entry], link: Link, is_there: Bool) -> Bool {
+  opaque
+
+  every web: Web { not allows(entries, web) or web.has(link) == is_there }
+}
+
+// Looks for a web that has the link the other way, and stops at the first.
+pub fn is_settled(entries: [Entry], link: Link, is_there: Bool) -> Bool {
+  claim result == settles(entries, link, is_there)
+
+  supposed = match link {
+    :takes(taker, food) => entries + [supposing(taker, food, not is_there)]
+    :scares(_, _) => entries.list()
+  }
+
+  for number in 0..1024 {
+    scares = scares_numbered(number)
+    if link is :scares(_, _) and scares.has(link) == is_there { continue }
+    if count_with_scares(scares, supposed) > 0 { return false }
+  }
+
+  true
+}
+
+// An imagined cage, which just those webs fit in which the visitor takes the food, or doesn't.
+fn supposing(taker: Visitor, food: Food, is_there: Bool) -> Entry {
+  var piles: [PileSize; 4] = [0; 4], counts: List<Size> = [0, 0, 0, 0]
+  piles[Int(food)] = 1
+  counts[Int(food)] = Int(not is_there)
+  Entry { night: 0, spot: :a, cage: Cage { open_to: [taker], piles }, counts }
+}
+
+fn scares_numbered(number: Int) -> Web {
+  claim has_scares(result, number)
+
+  var links = List<Link>()
+  for bit, link in possible_scares {
+    if (number >> bit) & 1 == 1 { links.push(link) }
+  }
+
+  Web { links }
 }
 
 fn count_with_scares(scares: Web, entries: [Entry]) -> Int {

@@ -17,11 +17,10 @@ fn observe(hidden: Web, doors: [List<Visitor>]) -> List<Entry> {
 }
 
 // Tries every web in turn, apart from the diets that the caller's entries have settled.
-fn count_slowly(hidden: Web, unsettled: Visitor, entries: [Entry]) -> Int {
+fn list_slowly(hidden: Web, unsettled: Visitor, entries: [Entry]) -> List<Web> {
   settled = hidden.links.filter(link => link is :takes(taker, _) and taker != unsettled)
   open = possible_scares + Food.all.map(food => Link.takes(unsettled, food))
-  subsets(open).count(links => {
-    guess = Web { links: settled + links }
+  subsets(open).map(links => Web { links: settled + links }).filter(guess => {
     entries.all(entry => entry.fits(guess))
       and Visitor.all.count(it => guess.takes_nothing(it)) <= 1
       and FairWeb(guess).web == guess
@@ -34,7 +33,7 @@ test "the census agrees with trying every web" {
   unsettled = each(Visitor.all)
   alone = Visitor.all.filter(it => it != unsettled).map(it => [it].list())
   entries = observe(hidden, alone + [Visitor.all.list(), [:cats, :mice, :ants]])
-  expect count_fitting_webs(entries) == count_slowly(hidden, unsettled, entries)
+  expect count_fitting_webs(entries) == list_slowly(hidden, unsettled, entries).size
 }
 
 test "the census agrees with trying every web when piles are large, small or missing" {
@@ -48,7 +47,31 @@ test "the census agrees with trying every web when piles are large, small or mis
     Cage { open_to: [:sweeper, :mice, :ants], piles: [4, 5, 8, 7] },
   ]
   entries = observe_cages(hidden, alone + uneven)
-  expect count_fitting_webs(entries) == count_slowly(hidden, unsettled, entries)
+  expect count_fitting_webs(entries) == list_slowly(hidden, unsettled, entries).size
+}
+
+test "a link is settled just when trying every web finds none that has it the other way" {
+  set_time_limit(120s)
+  hidden = Square { place: each(:town, :city), number: 2 }.hidden_web().web
+  unsettled = each(Visitor.all)
+  alone = Visitor.all.filter(it => it != unsettled).map(it => Cage([it]))
+  entries = observe_cages(hidden, alone + [Cage { open_to: Visitor.all, piles: [9, 0, 4, 11] }])
+  possible = list_slowly(hidden, unsettled, entries)
+  for link in possible_links {
+    for is_there in [true, false] {
+      expect is_settled(entries, link, is_there) == possible.all(web => web.has(link) == is_there)
+    }
+  }
+}
+
+test "a visitor who takes nothing shows that each of the others takes something" {
+  hidden = Web { links: [:takes(:mice, :apple)] }
+  entries = observe_cages(hidden, [Cage([:ants]), Cage { open_to: [:mice], piles: [1, 1, 1, 0] }])
+  expect is_settled(entries, :takes(:mice, :apple), true)
+  expect not is_settled(entries[1..], :takes(:mice, :apple), true)
+
+  // No cage could show that the ants were scared.
+  expect is_settled(entries[..1], :scares(:cats, :ants), false)
 }
 
 test "a large pile shows a latecomer whom an empty plate would hide" {
