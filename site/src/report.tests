@@ -1,7 +1,10 @@
 import test_tabs { css, open_tab, wait }
 import ./helpers {
-  arrows, card, draw, draw_nearly_all, open_doors, pass_night, present, run_three_nights,
+  arrows, card, draw, draw_nearly_all, open_doors, open_study, pass_night, present,
+  run_three_nights,
 }
+import ./rules/square { Square }
+import ./rules/study { Study }
 
 with test_tabs
 
@@ -91,4 +94,22 @@ test "a fourth night costs a star" {
   draw(tab, "mice", "ants")
   present(tab)
   expect tab.attribute(css(".web-panel .stars"), "aria-label") == "2 of 3 stars"
+}
+
+test "with help, the exact web earns two stars up to the fourth night, and the report says why" {
+  set_time_limit(120s)
+  (nights, is_helped) = (each(1, 3, 4, 5), each(false, true))
+  var study = Study(Square { place: :village, number: 216 })
+  for _ in 0..nights {
+    study.begin_evening()
+    study.pass_night()
+  }
+
+  if is_helped { study.take_hint() }
+  for link in study.square.hidden_web().web.links { study.toggle_link(link) }
+  study.present()
+  tab = open_study(study)
+  expected = if is_helped { [2, 2, 2, 2, 1] } else { [3, 3, 3, 2, 1] }
+  expect tab.count(css(".stars .earned")) == expected[nights - 1]
+  expect tab.is_visible("Help was used, so this study earns two stars at most.") == is_helped
 }

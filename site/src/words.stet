@@ -5,6 +5,8 @@ import ./rules/evidence { tell_apart }
 import ./rules/notebook { Entry, Surprise }
 import ./rules/web { Link, Web }
 
+pub const help_was_used = "Help was used, so this study earns two stars at most."
+
 // Joins words as in "cats, mice and ants".
 pub fn listed(items: [Text]) -> Text {
   last = items.last() else return ""

@@ -34,6 +34,7 @@ pub type Study {
   pub readonly nights: List<Night>,
   pub readonly sketch: Web,
   pub readonly crosses: List<Link> = [],
+  pub readonly is_helped: Bool = false,
 }
   claim if @phase == :dusk { @nights.size < max_nights } else { 1 <= @nights.size <= max_nights }
   claim every link in @sketch.links { link.is_possible() }
@@ -49,13 +50,15 @@ spec fn follows(before: Study, after: Study) -> Bool {
     and (after.nights == before.nights
       or (before.phase == :dusk and after.nights == before.nights + [before.plan]))
     and (before.phase == :dusk or after.plan == before.plan)
+    // Help that has been taken can't be given back.
+    and (after.is_helped or not before.is_helped)
     // Nothing can be mended once the answer has been seen.
     and (before.phase != :presented or after == before)
 }
 
 // The cages start as a worked example: a control, the same without the cats, and the mice alone.
 pub fn Study.new(square: Square) -> Study {
-  claim result.square == square and result.phase == :dusk
+  claim result.square == square and result.phase == :dusk and not result.is_helped
   claim result.nights.is_empty() and result.sketch.links.is_empty() and result.crosses.is_empty()
 
   cages = [Cage(Visitor.all), Cage([:sweeper, :pigeons, :mice, :ants]), Cage([:mice])]
@@ -76,6 +79,7 @@ pub fn Study.pass_night(edit self) {
   claim @nights == if old @phase == :dusk { old @nights + [old @plan] } else { old @nights }
   claim @phase == if old @phase == :dusk { :dawn } else { old @phase }
   claim @plan == old @plan and @sketch == old @sketch and @crosses == old @crosses
+  claim @is_helped == old @is_helped
 
   if @phase != :dusk { return }
   @nights.push(@plan)
@@ -134,6 +138,13 @@ pub fn Study.toggle_link(edit self, link: Link) {
 pub fn Study.is_under_way(self) -> Bool { @phase != :presented and self != Study(@square) }
 
 pub fn Study.can_present(self) -> Bool { @phase != :presented and not @nights.is_empty() }
+
+pub fn Study.take_hint(edit self) {
+  claim identical(self, Study { ..old self, is_helped: @is_helped })
+  claim @is_helped == (old @is_helped or @phase != :presented)
+
+  if @phase != :presented { @is_helped = true }
+}
 
 pub fn Study.present(edit self) {
   claim identical(self, Study { ..old self, phase: @phase })

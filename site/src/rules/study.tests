@@ -41,7 +41,14 @@ test "the cages can't be changed at dawn" {
   expect study.plan.cages == [Cage(Visitor.all), Cage([:ants]), Cage([:mice])]
 }
 
-type Move = set(Spot, Cage) | pass_night | begin_evening | toggle(Link) | mark(Link, Mark) | present
+type Move =
+  | set(Spot, Cage)
+  | pass_night
+  | begin_evening
+  | toggle(Link)
+  | mark(Link, Mark)
+  | hint
+  | present
 
 fn make(edit study: Study, move: Move) {
   match move {
@@ -50,6 +57,7 @@ fn make(edit study: Study, move: Move) {
     :begin_evening => study.begin_evening()
     :toggle(link) => study.toggle_link(link)
     :mark(link, mark) => study.set_mark(link, mark)
+    :hint => study.take_hint()
     :present => study.present()
   }
 }
@@ -63,6 +71,7 @@ test "no move rewrites a past night or a presented study, and each is saved whol
     make(edit study, move)
     expect study.nights[..before.nights.size] == before.nights
     expect before.phase != :presented or study == before
+    expect study.is_helped or not before.is_helped
     expect json.try_decode<Study>(json.encode(study)) == study
   }
 }
@@ -83,4 +92,14 @@ test "a link is never both drawn and crossed out, and its mark is fixed by prese
   study.set_mark(link, first)
   expect study.sketch.links == if second == :drawn { [link] } else { [] }
   expect study.crosses == if second == :crossed { [link] } else { [] }
+}
+
+test "a save from before the chart opens with no crosses and no help used" {
+  night = `{"cages":[{"open_to":["sweeper","cats","pigeons","mice","ants"],"piles":[6,6,6,6]},{"open_to":["sweeper","pigeons","mice","ants"],"piles":[6,6,6,6]},{"open_to":["mice"],"piles":[6,6,6,6]}]}`
+  saved = `{"square":{"place":"village","number":216},"phase":"dawn","plan":NIGHT,"nights":[NIGHT],"sketch":{"links":[{"takes":["mice","cheese"]}]}}`
+  var study = Study(green)
+  study.pass_night()
+  study.toggle_link(:takes(:mice, :cheese))
+  expect json.try_decode<Study>(saved.replace("NIGHT", night)) == study
+  expect study.crosses.is_empty() and not study.is_helped
 }

@@ -24,20 +24,31 @@ pub fn Verdict.errors(self) -> Int { @missed.size + @mistaken.size }
 
 pub const max_stars = 3
 
-pub table stars(errors: Int, nights: Int) -> Int {
-  0 | 1..=3 => 3
-  0 | 4     => 2
-  0 | _     => 1
-  _ | _     => 0
+pub table stars(errors: Int, nights: Int, is_helped: Bool) -> Int {
+  0 | 1..=3 | false => 3
+  0 | 1..=4 | _     => 2
+  0 | _     | _     => 1
+  _ | _     | _     => 0
 }
 
 // The stars are as the help promises, and a web with any error gets none.
-pub proof fn stars_are_earned(sketch: Web, hidden: Web, nights: Int) {
+pub proof fn stars_are_earned(sketch: Web, hidden: Web, nights: Int, is_helped: Bool) {
   require 1 <= nights <= 5
 
   spec is_exact = every link: Link { sketch.has(link) == hidden.has(link) }
-  claim stars(judge(sketch, hidden).errors(), nights)
-    == if is_exact { min(3, 6 - nights) } else { 0 }
+  claim stars(judge(sketch, hidden).errors(), nights, is_helped)
+    == if is_exact {
+      min(if is_helped { 2 } else { 3 }, 6 - nights)
+    } else {
+      0
+    }
 }
 
-expect [2, 3, 4, 5].map(nights => stars(0, nights)) == [3, 3, 2, 1] and stars(1, 2) == 0
+pub proof fn help_never_earns_three_stars(errors: Int, nights: Int) {
+  claim stars(errors, nights, true) < 3
+}
+
+expect [2, 3, 4, 5].map(nights => stars(0, nights, false)) == [3, 3, 2, 1]
+  and stars(1, 2, false) == 0
+
+expect [2, 3, 4, 5].map(nights => stars(0, nights, true)) == [2, 2, 2, 1] and stars(1, 2, true) == 0

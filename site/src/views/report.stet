@@ -17,7 +17,7 @@ fn headline(errors: Int) -> Str {
 
 pub view Report(presented: Study, hidden: Web) {
   live marks = judge(presented.sketch, hidden)
-  live earned = stars(@marks.errors(), presented.nights.size)
+  live earned = stars(@marks.errors(), presented.nights.size, presented.is_helped)
 
   <header>
     <h2 id="web-title" tabindex="-1" autofocus>{headline(@marks.errors())}</h2>
@@ -33,6 +33,7 @@ pub view Report(presented: Study, hidden: Web) {
       ", and drew {@marks.mistaken.size} that it doesn't have."
     }
   </p>
+  if presented.is_helped { <p class="helped">{words.help_was_used}</p> }
   <MarkedWeb marks={@marks}/>
   if @marks.errors() > 0 {
     <ul class="errors" tabindex="0" aria-label="Corrections">
