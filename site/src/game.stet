@@ -4,6 +4,7 @@ import widgets/toasts
 import ./rules/cage { Cage }
 import ./rules/census { count_fitting_webs }
 import ./rules/chart { Mark }
+import ./rules/hint { Hint, find_hint }
 import ./rules/notebook
 import ./rules/secret { Secret }
 import ./rules/square { Square }
@@ -38,6 +39,22 @@ pub live fitting_webs = count_fitting_webs(@entries)
 // The views only get the hidden web from here, once the player's own can't be changed.
 pub live revealed: Web? = @disclosed.revealed
 
+// What "Hint" last answered, until the chart or the notebook changes.
+var answered: Hint? = none
+
+// A tab that was frozen can wake to a fresh study with the same notebook, which hasn't paid for it.
+pub live answer: Hint? = if @answered is some(:named(_, _)) and not @current.is_helped {
+  none
+} else {
+  @answered
+}
+
+task forget_answer {
+  restart on @entries, @chart
+
+  @answered = none
+}
+
 // A night that's falling is called off, since it was meant for the old study.
 fn note_replacement() {
   pass_night.stop()
@@ -46,7 +63,7 @@ fn note_replacement() {
 
 // A tab that was frozen has missed what other tabs saved, and its move was meant for the study that
 // it shows. So the move is only made if that's still the saved one.
-fn make(move: pure fn(edit Study)) {
+fn make(move: pure fn(edit Study)) -> ignorable Bool {
   shown = copy @current
   is_made = @saved.change(it => {
     if it != shown { return false }
@@ -57,6 +74,8 @@ fn make(move: pure fn(edit Study)) {
   if not is_made {
     toasts.show("That wasn't done, since the study had changed in another tab.")
   }
+
+  is_made
 }
 
 pub fn set_cage(spot: Spot, changed: Cage) { make(it => it.set_cage(spot, changed)) }
@@ -73,6 +92,12 @@ pub fn begin_evening() { make(it => it.begin_evening()) }
 pub fn toggle_link(link: Link) { make(it => it.toggle_link(link)) }
 
 pub fn set_mark(link: Link, mark: Mark) { make(it => it.set_mark(link, mark)) }
+
+// A link is only named once the study has been saved as having taken help.
+pub fn ask_for_hint() {
+  found = find_hint(@entries, @chart)
+  if make(it => if found is :named(_, _) { it.take_hint() }) { @answered = found }
+}
 
 pub fn present() { make(it => it.present()) }
 

@@ -1,7 +1,9 @@
 import json
 import test_tabs { BrowserTab, css, open_blank_tab, wait }
 import ./rules/chart { Mark }
+import ./rules/square { Place, Square, SquareNumber }
 import ./rules/study { Study }
+import ./words
 
 // Opens the page in a browser that has this study saved.
 pub fn open_study(saved: Study, browser: Str = "tab") -> BrowserTab {
@@ -82,4 +84,21 @@ pub fn draw_nearly_all(tab: BrowserTab) {
 pub fn present(tab: BrowserTab) {
   tab.click("Present my web")
   tab.click("Present it")
+}
+
+// A study after its first night as set.
+pub fn first_dawn(number: SquareNumber, place: Place = :village) -> Study {
+  var study = Study(Square { place, number })
+  study.pass_night()
+  study
+}
+
+// Presents the exact web of the first square, whatever has been drawn so far.
+pub fn stars_for_exact_web(tab: BrowserTab) -> Int {
+  for link in Square { place: :village, number: 216 }.hidden_web().web.links {
+    set_mark(tab, words.statement(link), :drawn)
+  }
+
+  present(tab)
+  tab.count(css(".stars .earned"))
 }

@@ -1,17 +1,10 @@
 // A tab that's frozen in the background misses what other tabs save, and so shows an old study.
 import json
 import test_tabs { BrowserTab, css }
-import ./helpers { box, draw, open_study, pass_night, present }
-import ./rules/square { Square }
+import ./helpers { box, draw, first_dawn, open_study, pass_night, present, stars_for_exact_web }
 import ./rules/study { Study }
 
 with test_tabs
-
-fn first_dawn(number: Int) -> Study {
-  var study = Study(Square { place: :village, number })
-  study.pass_night()
-  study
-}
 
 fn save_unheard(tab: BrowserTab, newer: Study) {
   tab.store(:local, "study", json.encode(newer), is_heard: false)
@@ -25,7 +18,7 @@ test "a yes to presenting one study doesn't end another" {
   expect tab.texts(css("hgroup p, #web-title")) == ["Village green no. 344", "Your food web"]
 }
 
-type Move = door | pile | nightfall | evening | link | mark | presenting | new_square
+type Move = door | pile | nightfall | evening | link | mark | hint | presenting | new_square
 
 fn make(tab: BrowserTab, move: Move) {
   match move {
@@ -35,6 +28,7 @@ fn make(tab: BrowserTab, move: Move) {
     :evening => tab.click("Set up night 2")
     :link => draw(tab, "cats", "fish")
     :mark => tab.click(box("the cats take fish"))
+    :hint => tab.click("Hint")
     :presenting => present(tab)
     :new_square => {
       tab.click("New square")
@@ -60,5 +54,22 @@ test "no move changes a study that the player hasn't seen, and she's shown it in
   expect tab.stored(:local, "study") == json.encode(newer)
   expect tab.texts(css("hgroup p")) == [newer.square.title()] and tab.count(css(".arrow")) == 1
   expect tab.has_text(css(".toast"), "the study had changed in another tab")
-  expect tab.has_text(css(".hint"), "Drag from a visitor")
+  expect tab.has_text(css(".hint"), "Drag from a visitor") and tab.count(css(".answer p")) == 0
+}
+
+test "a tab that missed another's hint doesn't save over it" {
+  tab = open_study(first_dawn(216))
+  var helped = first_dawn(216)
+  helped.take_hint()
+  save_unheard(tab, helped)
+  draw(tab, "cats", "fish")
+  expect stars_for_exact_web(tab) == 2
+}
+
+test "a hint doesn't carry over to a fresh study that has the same notebook" {
+  tab = open_study(first_dawn(216))
+  tab.click("Hint")
+  expect tab.count(css(".answer p")) == 1
+  tab.store(:local, "study", json.encode(first_dawn(216)))
+  expect tab.count(css(".answer p")) == 0
 }

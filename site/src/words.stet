@@ -58,6 +58,11 @@ expect statement(:scares(:sweeper, :ants), is_there: false) == "the sweeper does
 expect statement(:scares(:cats, :mice)) == "the cats scare the mice"
 expect statement(:takes(:mice, :bread), is_there: false) == "the mice don't take bread"
 
+pub fn shown_by(evidence: [Entry]) -> Text {
+  tags = listed(evidence.map(entry => entry.tag()))
+  if evidence.size == 1 { "Cage {tags} alone shows" } else { "Cages {tags} together show" }
+}
+
 pub fn backward(surprise: Surprise) -> Text {
   Surprise { outsider, foods, open, fenced } = surprise
   names = listed(foods.map(food => food.name.text()))

@@ -16,7 +16,7 @@ h3 { margin: 0; color: var(--muted-foreground); font: italic 0.9rem var(--font-h
 .chart :global(table) { width: 100%; table-layout: fixed; }
 .chart :global(tr) { --row-background: var(--paper); }
 .chart :global(:is(th, td)) { height: auto; padding: 1px; border: 0; background: none; box-shadow: none; }
-.heading { display: grid; place-items: center; }
+.heading { display: grid; place-items: center; height: var(--portrait-size); }
 
 .box {
   display: grid;
@@ -33,3 +33,4 @@ h3 { margin: 0; color: var(--muted-foreground); font: italic 0.9rem var(--font-h
 .box:hover { border-color: var(--ink); }
 .drawn { border-color: var(--visitor); background: var(--visitor); color: #fff; }
 .crossed { background: #efe3c6; color: var(--ink); }
+.named { border-color: var(--ink); box-shadow: inset 0 0 0 4px #ffd978; }

@@ -68,6 +68,7 @@ view Box(link: Link) {
 
   <button
     class="plain box {@mark.name} from-{link.source().name}"
+    class.named={game.answer is some(:named(fact, _)) and fact.link == link}
     aria-label="{words.statement(link)}: {@mark.label}"
     on.click={game.set_mark(link, @mark.next())}
   >

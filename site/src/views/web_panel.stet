@@ -4,6 +4,7 @@ import ../game
 import ../playback
 import ../rules/standing { Standing, standing_of }
 import ./board { Board }
+import ./hint_box { HintBox }
 import ./link_chart { LinkChart }
 import ./report { Report }
 
@@ -61,6 +62,7 @@ pub view WebPanel(on.move_on) {
         </button>
       </footer>
       <LinkChart/>
+      <HintBox is_ready={@is_ready}/>
     }
   </section>
 }

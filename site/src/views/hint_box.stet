@@ -1,0 +1,72 @@
+// The button that asks for a hint, with its price and its answer.
+import icons { Icon }
+import ../art/scraps { Morsel }
+import ../game
+import ../rules/cast { Food }
+import ../rules/notebook { Entry }
+import ../words
+import ./guest_list { GuestList }
+
+fn nothing_to_name(open_links: Int) -> Text {
+  "There's nothing to name: your chart has all that the notebook settles. {open_links.with_noun("link is", "links are")} open."
+}
+
+pub view HintBox(is_ready: Bool) {
+  // An answer's room is kept when it goes. Otherwise the page would shrink at the first press on
+  // the chart, and the second would land on another link.
+  var lines = 0
+
+  fn ask() {
+    game.ask_for_hint()
+    cages = if game.answer is some(:named(_, evidence)) { evidence.size } else { 0 }
+    @lines = max(@lines, 3 + cages)
+    Window.scroll_into_view("hints")
+  }
+
+  <div id="hints" class="hints">
+    <div class="ask">
+      <button disabled={not is_ready} aria-describedby="hint-price" on.click={ask()}>
+        <Icon name={icons.lightbulb}/>"Hint"
+      </button>
+      <small id="hint-price">
+        if game.current.is_helped {
+          {words.help_was_used}
+        } else {
+          "If a hint names a link, this study earns two stars at most."
+        }
+      </small>
+    </div>
+    <div class="answer" role="status" style.min-height="{1.6 * F64(@lines)}rem">
+      match game.answer {
+        none => {}
+        some(:nothing(open_links)) => <p>{nothing_to_name(open_links)}</p>
+        some(:named(fact, evidence)) => {
+          <p>
+            {words.shown_by(evidence)}
+            " that "
+            <b>{words.statement(fact.link, is_there: fact.is_there)}</b>
+            "."
+          </p>
+          <ul aria-label="Scraps left at dawn in those cages">
+            for entry in evidence key entry.tag() { <Evidence entry={entry}/> }
+          </ul>
+        }
+      }
+    </div>
+  </div>
+}
+
+view Evidence(entry: Entry) {
+  <li>
+    <b>{entry.tag()}</b>
+    <GuestList cage={entry.cage}/>
+    for food in Food.all {
+      <span class="left">
+        <Morsel food={food}/>
+        <span class="sr-only">" {food.name} "</span>
+        <b>"{entry.left(food)}"</b>
+        " of {entry.cage.pile(food)}"
+      </span>
+    }
+  </li>
+}
