@@ -2,6 +2,7 @@
 //
 // There are a billion webs, which is too many to try one by one. But once the scares are chosen,
 // the guests in each cage are known, and each food's takers can be chosen by themselves.
+import random
 import ./cage { Cage, PileSize }
 import ./cast { Food, Visitor, adds_one_bit, has_bit, is_choice, subsets }
 import ./evidence { FairWeb, diets_always_show, is_fair, look_alike }
@@ -133,6 +134,43 @@ pub fn is_settled(entries: [Entry], link: Link, is_there: Bool) -> Bool {
   }
 
   true
+}
+
+// Up to `size` different webs that the notebook allows, and always the same ones. They're all lined
+// up and cut into equal stretches, and one is taken from each.
+pub fn sample_webs(entries: [Entry], size: Size) -> List<Web> {
+  counts = List.filled_by(1024, number => count_with_scares(scares_numbered(number), entries))
+  total = counts.sum()
+  stretches = min(size, total)
+
+  // Taking the first of each stretch could fall in step with the order of the webs.
+  var rng = random.new(0), webs = List<Web>(), number = 0, passed = 0
+  for stretch in 0..stretches {
+    (from, to) = (total * stretch / stretches, total * (stretch + 1) / stretches)
+    rank = from + rng.below(to - from)
+    while rank >= passed + counts[number] {
+      passed += counts[number]
+      number += 1
+    }
+
+    webs.push(web_at(entries, scares_numbered(number), rank - passed))
+  }
+
+  webs
+}
+
+// Of the allowed webs with these scares, those that have a link come before those that don't.
+fn web_at(entries: [Entry], scares: Web, rank: Int) -> Web {
+  var web = scares, supposed = entries.list(), ahead = rank
+  for taker in Visitor.all {
+    for food in Food.all {
+      with_it = count_with_scares(scares, supposed + [supposing(taker, food, true)])
+      supposed.push(supposing(taker, food, ahead < with_it))
+      if ahead < with_it { web.links.push(:takes(taker, food)) } else { ahead -= with_it }
+    }
+  }
+
+  web
 }
 
 // An imagined cage, which just those webs fit in which the visitor takes the food, or doesn't.

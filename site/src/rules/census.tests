@@ -74,6 +74,27 @@ test "a visitor who takes nothing shows that each of the others takes something"
   expect is_settled(entries[..1], :scares(:cats, :ants), false)
 }
 
+test "a sample has different webs that are all possible, and as many as it can" {
+  set_time_limit(120s)
+  hidden = Square { place: each(Place.all), number: 216 }.hidden_web().web
+  doors: List<List<Visitor>> = [
+    Visitor.all,
+    [:sweeper, :pigeons, :mice, :ants],
+    [:mice],
+    [:cats, :ants],
+  ]
+  entries = observe(hidden, doors[..each(0..=4)])
+  webs = sample_webs(entries, 50)
+  expect webs.size == min(50, count_fitting_webs(entries))
+  expect Set.of(webs.map(web => possible_links.map(link => web.has(link)))).size == webs.size
+  expect webs.all(web => could_be_hidden(web) and entries.all(entry => entry.fits(web)))
+}
+
+test "in a sample of all the webs, each link is there about half the time" {
+  webs = sample_webs([], 200)
+  expect possible_links.all(link => 70 < webs.count(web => web.has(link)) < 130)
+}
+
 test "a large pile shows a latecomer whom an empty plate would hide" {
   feast = Web { links: Visitor.all.map(it => Link.takes(it, :bread)) }
   counts = [0, 6, 11, 12].map(size => {
