@@ -164,9 +164,14 @@ fn web_at(entries: [Entry], scares: Web, rank: Int) -> Web {
   var web = scares, supposed = entries.list(), ahead = rank
   for taker in Visitor.all {
     for food in Food.all {
-      with_it = count_with_scares(scares, supposed + [supposing(taker, food, true)])
-      supposed.push(supposing(taker, food, ahead < with_it))
-      if ahead < with_it { web.links.push(:takes(taker, food)) } else { ahead -= with_it }
+      supposed.push(supposing(taker, food, true))
+      with_it = count_with_scares(scares, supposed)
+      if ahead < with_it {
+        web.links.push(:takes(taker, food))
+      } else {
+        ahead -= with_it
+        supposed[supposed.size - 1] = supposing(taker, food, false)
+      }
     }
   }
 
