@@ -202,6 +202,9 @@ fn count_with_scares(scares: Web, entries: [Entry]) -> Int {
 
   crowds = entries.map(entry => group_of(guests(scares, entry.cage)))
 
+  // A hint tries many notebooks that no web fits, and this is the quick way to find that out.
+  if Food.all.any(food => not can_be_explained(food, entries, crowds)) { return 0 }
+
   // ways[fed] counts the diets so far in which just that group takes something.
   var ways = [0; 32]
   ways[0] = 1
@@ -250,6 +253,17 @@ fn count_fair(ways: [Int; 32], scares: Web) -> Int {
   prove every it: Visitor { group_of([it]) == 1 << Int(it) }
   proof sum_in_order(loiterers, loiterer => ways[everyone - group_of([loiterer])])
   ways[everyone] + loiterers.sum(loiterer => ways[everyone - group_of([loiterer])])
+}
+
+fn can_be_explained(food: Food, entries: [Entry], crowds: [Group]) -> Bool {
+  proved require crowds.size == entries.size
+  claim result == any takers in 0..32 { explains(takers, food, entries, crowds) }
+
+  for takers in 0..32 {
+    if explains(takers, food, entries, crowds) { return true }
+  }
+
+  false
 }
 
 fn explains(takers: Group, food: Food, entries: [Entry], crowds: [Group]) -> Bool {
