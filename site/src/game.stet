@@ -8,7 +8,8 @@ import ./rules/hint { Hint, find_hint }
 import ./rules/notebook
 import ./rules/secret { Secret }
 import ./rules/square { Square }
-import ./rules/study { Spot, Study }
+import ./rules/study { Night, Spot, Study }
+import ./rules/suggestion { suggest }
 import ./rules/web { Link, Web }
 
 // This square's animals behave much as one would guess, and its first night runs backward.
@@ -97,6 +98,13 @@ pub fn set_mark(link: Link, mark: Mark) { make(it => it.set_mark(link, mark)) }
 pub fn ask_for_hint() {
   found = find_hint(@entries, @chart)
   if make(it => if found is :named(_, _) { it.take_hint() }) { @answered = found }
+}
+
+// Returns the cages, or none if only one web is left.
+pub fn suggest_cages() -> Night? {
+  suggested = suggest(@entries)
+  if suggested is some(night) { make(it => it.take_suggestion(night)) }
+  suggested
 }
 
 pub fn present() { make(it => it.present()) }

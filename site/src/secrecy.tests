@@ -1,7 +1,7 @@
 // Plays the same study in two squares whose webs differ, though their counts so far don't, and
 // checks that the two pages can't be told apart.
 import test_tabs { BrowserTab, css, wait }
-import ./helpers { draw, open_doors, open_study }
+import ./helpers { draw, first_dawn, open_doors, open_study }
 import ./rules/cage { Cage }
 import ./rules/notebook { write_up }
 import ./rules/square { Place, Square, max_number }
@@ -38,7 +38,17 @@ fn appearance(tab: BrowserTab, square: Square) -> (Text, List<Int>) {
   (tab.screen().replace(square.title(), "the square"), parts.map(it => tab.count(css("{it} *"))))
 }
 
-type Step = nightfall | dawn | sketch | act_it_out | back | next_evening | change_doors | ask
+type Step =
+  | nightfall
+  | dawn
+  | sketch
+  | hint
+  | act_it_out
+  | back
+  | next_evening
+  | suggest
+  | change_doors
+  | ask
 
 fn take_step(tab: BrowserTab, step: Step) {
   match step {
@@ -48,12 +58,14 @@ fn take_step(tab: BrowserTab, step: Step) {
       draw(tab, "mice", "cheese")
       draw(tab, "cats", "mice")
     }
+    :hint => tab.click("Hint")
     :act_it_out => {
       tab.click("Act it out")
       tab.type("Time of night", "100")
     }
     :back => tab.click("Back to the cages")
     :next_evening => tab.click("Set up night 2")
+    :suggest => tab.click("Suggest cages")
     :change_doors => {
       open_doors(tab, "A", ["sweeper", "cats", "pigeons", "mice", "ants"])
       open_doors(tab, "B", ["cats", "ants"])
@@ -77,4 +89,19 @@ test "until the web is presented, the page shows nothing of it but the counts" {
   tab.click("Present it")
   twin.click("Present it")
   expect appearance(tab, one) != appearance(twin, other)
+}
+
+test "two squares with the same counts get the same hints and the same suggestion" {
+  set_time_limit(120s)
+  (one, other) = (first_dawn(559), first_dawn(975))
+  expect judge(one.square.hidden_web().web, other.square.hidden_web().web).errors() > 0
+  (tab, twin) = (open_study(one, browser: "one"), open_study(other, browser: "other"))
+
+  // Each link that's named is pressed, which leads on to the next hint.
+  following = List.filled(12, ["Hint", css(".named")]).flat_map(it => it)
+  for target in following + ["Set up night 2", "Suggest cages"] {
+    tab.click(target)
+    twin.click(target)
+    expect appearance(tab, one.square) == appearance(twin, other.square)
+  }
 }

@@ -18,7 +18,17 @@ test "a yes to presenting one study doesn't end another" {
   expect tab.texts(css("hgroup p, #web-title")) == ["Village green no. 344", "Your food web"]
 }
 
-type Move = door | pile | nightfall | evening | link | mark | hint | presenting | new_square
+type Move =
+  | door
+  | pile
+  | nightfall
+  | evening
+  | link
+  | mark
+  | hint
+  | suggestion
+  | presenting
+  | new_square
 
 fn make(tab: BrowserTab, move: Move) {
   match move {
@@ -29,6 +39,7 @@ fn make(tab: BrowserTab, move: Move) {
     :link => draw(tab, "cats", "fish")
     :mark => tab.click(box("the cats take fish"))
     :hint => tab.click("Hint")
+    :suggestion => tab.click("Suggest cages")
     :presenting => present(tab)
     :new_square => {
       tab.click("New square")

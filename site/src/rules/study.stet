@@ -146,6 +146,13 @@ pub fn Study.take_hint(edit self) {
   if @phase != :presented { @is_helped = true }
 }
 
+pub fn Study.take_suggestion(edit self, suggested: Night) {
+  claim identical(self, Study { ..old self, plan: @plan, is_helped: @is_helped })
+  claim if @phase == :dusk { @plan == suggested and @is_helped } else { identical(self, old self) }
+
+  if @phase == :dusk { (@plan, @is_helped) = (suggested, true) }
+}
+
 pub fn Study.present(edit self) {
   claim identical(self, Study { ..old self, phase: @phase })
   claim @phase == if @nights.is_empty() { :dusk } else { :presented }

@@ -48,6 +48,7 @@ type Move =
   | toggle(Link)
   | mark(Link, Mark)
   | hint
+  | suggestion(Night)
   | present
 
 fn make(edit study: Study, move: Move) {
@@ -58,6 +59,7 @@ fn make(edit study: Study, move: Move) {
     :toggle(link) => study.toggle_link(link)
     :mark(link, mark) => study.set_mark(link, mark)
     :hint => study.take_hint()
+    :suggestion(night) => study.take_suggestion(night)
     :present => study.present()
   }
 }

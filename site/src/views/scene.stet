@@ -10,6 +10,7 @@ import ./cage_replay { CageReplay }
 import ./cage_setup { CageSetup }
 import ./next_step { NextStep }
 import ./replay_controls { ReplayControls }
+import ./suggestion_bar { SuggestionBar }
 
 type Light = dusk | dark | dawn
 
@@ -46,6 +47,7 @@ pub view Scene() {
         if game.current.phase == :dusk { <Setups/> } else { <Counts/> }
       </div>
       <NextStep/>
+      if game.current.phase == :dusk { <SuggestionBar/> }
     }
   </section>
 }

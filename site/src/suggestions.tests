@@ -1,0 +1,89 @@
+import test_tabs { BrowserTab, css, open_tab, wait }
+import ./helpers { first_dawn, open_doors, open_study, pass_night, stars_for_exact_web }
+import ./rules/study { Spot }
+import ./rules/suggestion { suggest }
+
+with test_tabs
+
+const price = "If a suggestion sets the cages, this study earns two stars at most."
+const paid = "Help was used, so this study earns two stars at most."
+const promise = "Whatever these cages show, fewer webs will be possible. You may still change them."
+
+fn second_dusk() -> BrowserTab {
+  tab = open_study(first_dawn(216))
+  tab.click("Set up night 2")
+  tab
+}
+
+fn possible_webs(tab: BrowserTab) -> Text { tab.texts(css(".progress dd"))[0] }
+
+test "suggested cages leave fewer webs, and cost a star that a reload doesn't give back" {
+  set_time_limit(120s)
+  tab = second_dusk()
+  expect tab.is_visible(price) and possible_webs(tab) == "4"
+  tab.click("Suggest cages")
+  expect tab.is_visible(promise) and not tab.is_visible(price)
+  pass_night(tab)
+  expect possible_webs(tab) == "1" and not tab.is_visible("Suggest cages")
+  tab.reload()
+  expect stars_for_exact_web(tab) == 2 and tab.is_visible(paid)
+}
+
+test "a suggestion sets all three cages, even at the first dusk, and they can still be changed" {
+  set_time_limit(120s)
+  tab = open_tab("/")
+  tab.click("Let ants into cage C")
+  tab.click("Suggest cages")
+  night = suggest([]) else panic("there's no suggestion")
+  for spot in Spot.all {
+    cage = night.cage(spot)
+    expect tab.texts(css("[data-spot={spot.name}] .pile b")) == cage.piles.map(it => "{it}")
+    expect tab.texts(css("[data-spot={spot.name}] [aria-pressed=true]"))
+      == cage.open_to.map(it => it.label.text())
+  }
+
+  open_doors(tab, "A", [])
+  expect tab.count(css("[data-spot=a] .door.open")) == 0
+  expect not tab.is_visible(promise) and tab.is_visible(paid)
+  tab.click("Let night fall")
+  expect tab.is_disabled("Suggest cages")
+}
+
+test "with one web left, a suggestion says so, changes nothing and is free" {
+  set_time_limit(120s)
+  tab = second_dusk()
+  open_doors(tab, "A", ["sweeper", "ants"])
+  open_doors(tab, "B", ["cats", "pigeons"])
+  open_doors(tab, "C", ["mice", "ants"])
+  pass_night(tab)
+  tab.click("Set up night 3")
+  before = tab.stored(:local, "study")
+  tab.click("Suggest cages")
+  expect possible_webs(tab) == "1" and tab.has_text(css(".suggestion"), "Only one web is left")
+  expect tab.stored(:local, "study") == before
+  expect stars_for_exact_web(tab) == 3 and not tab.is_visible(paid)
+}
+
+test "what a suggestion said doesn't show in a new study" {
+  var study = first_dawn(216)
+  study.begin_evening()
+  tab = open_study(study)
+  tab.click("Suggest cages")
+  pass_night(tab)
+  tab.click("Set up night 3")
+  tab.click("Suggest cages")
+  expect tab.has_text(css(".suggestion"), "Only one web is left")
+  tab.click("New square")
+  tab.click("Start")
+  expect tab.texts(css(".suggestion")) == ["Suggest cages {price}"]
+}
+
+test "the button doesn't appear under a finger that has just set up the night" {
+  set_time_limit(120s)
+  tab = open_study(each(first_dawn(216), first_dawn(14, place: :city)))
+  tab.resize(each(360, 700, 1366), 900)
+  tab.hover("Set up night 2")
+  pressed = tab.bounding_box("Set up night 2")
+  tab.click("Set up night 2")
+  expect not tab.bounding_box("Suggest cages").overlaps(pressed)
+}
