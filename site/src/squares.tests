@@ -171,3 +171,10 @@ test "the help gives each visitor's hour and helping" {
   tab.click("Got it")
   expect tab.count(css("dialog")) == 0
 }
+
+test "the help explains the chart, hints, suggestions and their price" {
+  tab = open_tab("/")
+  tab.click("How to play")
+  expect tab.texts(css(".stuck b")) == ["The chart", "Hint", "Suggest cages", "Help has a price."]
+  expect tab.has_text(css(".stuck"), "two stars at most")
+}

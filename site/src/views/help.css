@@ -1,4 +1,5 @@
 h2:focus { outline: none; }
+h3 { margin: 0; font: 700 1.1rem var(--font-heading); }
 p, ul { margin: 0.8rem 0; color: var(--ink); }
 ul { display: grid; gap: 0.4rem; padding-left: 1.1rem; }
 

@@ -36,6 +36,25 @@ pub view Help(on.close) {
     <p>
       "Draw your web as you go, and present it when you're sure. The exact web earns three stars within three nights, two in four, and one in five."
     </p>
+    <h3>"If you're stuck"</h3>
+    <ul class="stuck">
+      <li>
+        <b>"The chart "</b>
+        "under your web has every link. Each press on a box draws its link, crosses it out or clears it. A cross is only a note of what you've ruled out, and counts as a blank."
+      </li>
+      <li>
+        <b>"Hint "</b>
+        "names a link that's settled, which means that it's in every web that's still possible, or in none. It shows the cages that prove this by the rules above, and you mark the chart. Wrong marks come first. You can ask from the first dawn on."
+      </li>
+      <li>
+        <b>"Suggest cages "</b>
+        "sets all three at dusk so that, whatever they show, fewer webs will be possible. You may still change them."
+      </li>
+      <li>
+        <b>"Help has a price. "</b>
+        "It knows only what your notebook does. But once a hint has named a link, or a suggestion has set the cages, the study earns two stars at most. The chart is free, and so is an answer with nothing to offer."
+      </li>
+    </ul>
     <footer><button class="primary" on.click={on.close()}>"Got it"</button></footer>
   </dialog.Dialog>
 }
