@@ -14,6 +14,7 @@ part proofs/census
 part proofs/fairness
 part proofs/numbering
 part proofs/one_left
+part proofs/settling
 
 // A set of visitors, with a bit for each.
 type Group = Int where 0 <= it < 32
@@ -127,12 +128,25 @@ pub fn is_settled(entries: [Entry], link: Link, is_there: Bool) -> Bool {
     :scares(_, _) => entries.list()
   }
 
+  prove every web: Web {
+    is_against(supposed, link, is_there, web)
+      == (allows(entries, web) and web.has(link) != is_there)
+  } by {
+    if link is :takes(taker, food) {
+      one_more_cage(entries, supposed, supposing(taker, food, not is_there), web)
+    }
+  }
+
   for number in 0..1024 {
+    invariant every earlier in 0..number { not is_refuted(entries, link, is_there, earlier) }
+
     scares = scares_numbered(number)
+    proof refuted_just_if_counted(entries, supposed, link, is_there, scares, number)
     if link is :scares(_, _) and scares.has(link) == is_there { continue }
     if count_with_scares(scares, supposed) > 0 { return false }
   }
 
+  proof settled_unless_refuted(entries, link, is_there)
   true
 }
 
@@ -180,6 +194,12 @@ fn web_at(entries: [Entry], scares: Web, rank: Int) -> Web {
 
 // An imagined cage, which just those webs fit in which the visitor takes the food, or doesn't.
 fn supposing(taker: Visitor, food: Food, is_there: Bool) -> Entry {
+  claim every web: Web {
+    result.fits(web) == (web.has(:takes(taker, food)) == is_there)
+  } by {
+    one_scrap_shows_a_diet(web, result.cage, taker, food)
+  }
+
   var piles: [PileSize; 4] = [0; 4], counts: List<Size> = [0, 0, 0, 0]
   piles[Int(food)] = 1
   counts[Int(food)] = Int(not is_there)
@@ -201,14 +221,17 @@ fn count_with_scares(scares: Web, entries: [Entry]) -> Int {
   claim result == endings(entries, scares, 0, 0)
 
   crowds = entries.map(entry => group_of(guests(scares, entry.cage)))
+  prove are_crowds(crowds, entries, scares)
 
   // A hint tries many notebooks that no web fits, and this is the quick way to find that out.
-  if Food.all.any(food => not can_be_explained(food, entries, crowds)) { return 0 }
+  if Food.all.first_where(it => not can_be_explained(it, entries, crowds)) is some(food) {
+    proof no_way_past(food, entries, crowds, scares, 0, 0)
+    return 0
+  }
 
   // ways[fed] counts the diets so far in which just that group takes something.
   var ways = [0; 32]
   ways[0] = 1
-  prove are_crowds(crowds, entries, scares)
   proof at_the_start(ways, entries, scares)
   for at, food in Food.all {
     invariant worth(ways, entries, scares, at) == endings(entries, scares, 0, 0)

@@ -109,6 +109,31 @@ proof fn explains_means_suits(
   }
 }
 
+proof fn no_way_past(
+  food: Food,
+  entries: [Entry],
+  crowds: [Group],
+  scares: Web,
+  at: Int,
+  fed: Int,
+) {
+  require are_crowds(crowds, entries, scares), not can_be_explained(food, entries, crowds)
+  require 0 <= at <= Int(food), 0 <= fed < 32
+  decreases 4 - at
+  claim endings(entries, scares, at, fed) == 0
+
+  prove every takers in 0..32 {
+    not suits(entries, scares, Food.all[at], takers)
+      or endings(entries, scares, at + 1, fed | takers) == 0
+  } by {
+    if at == Int(food) {
+      explains_means_suits(takers, food, entries, crowds, scares)
+    } else {
+      no_way_past(food, entries, crowds, scares, at + 1, fed | takers)
+    }
+  }
+}
+
 proof fn at_the_start(ways: [Int], entries: [Entry], scares: Web) {
   require ways.size == 32, every fed, count in ways { count == Int(fed == 0) }
   claim worth(ways, entries, scares, 0) == endings(entries, scares, 0, 0)
