@@ -12,6 +12,7 @@ import ./web { Link, Web, possible_links, possible_scares }
 
 part proofs/census
 part proofs/fairness
+part proofs/fewer
 part proofs/numbering
 part proofs/one_left
 part proofs/settling
@@ -110,6 +111,15 @@ pub proof fn no_web_goes_uncounted(entries: [Entry], one: Web, other: Web) {
   }
 
   both_are_in_the_total(entries, one, other)
+}
+
+// If later cages rule out any web, the count falls.
+pub proof fn fewer_webs_are_counted(before: [Entry], after: [Entry], lost: Web) {
+  require every web: Web { allows(before, web) or not allows(after, web) }
+  require allows(before, lost), not allows(after, lost)
+  claim count_fitting_webs(after) < count_fitting_webs(before)
+
+  fewer_in_the_total(before, after, lost)
 }
 
 // Whether a link is in every web that the notebook allows, or else in none of them.

@@ -1,8 +1,6 @@
 import ./cage { Cage }
-import ./notebook { write_up }
-import ./square { Place, Square, SquareNumber }
-import ./study { Night, Study }
-import ./web { Web }
+import ./square { Place, SquareNumber }
+import ./study { Study }
 
 fn first_night(place: Place, number: SquareNumber) -> List<Entry> {
   square = Square { place, number }

@@ -3,11 +3,13 @@
 // They're worked out from the notebook alone, and so know no more than the player does.
 import ./cage { Cage, PileSize }
 import ./cast { Food, Visitor, subsets }
-import ./census { allows, could_be_hidden, count_fitting_webs, sample_webs }
+import ./census { allows, could_be_hidden, count_fitting_webs, fewer_webs_are_counted, sample_webs }
 import ./night { guests, left_over }
-import ./notebook { Entry, find_repeat }
+import ./notebook { Entry, find_repeat, write_up }
 import ./study { Night }
 import ./web { Web }
+
+part proofs/suggestion
 
 const sample_size = 200
 
@@ -20,18 +22,50 @@ const trays: List<[PileSize; 4]> = [
 
 // Returns none if only one web is left.
 pub fn suggest(entries: [Entry]) -> Night? {
+  claim (result is none) == (count_fitting_webs(entries) <= 1)
+  claim if result is some(night) {
+    any one: Web {
+      any other: Web {
+        allows(entries, one) and allows(entries, other) and tells_apart(night, one, other)
+      }
+    }
+  }
+
   if count_fitting_webs(entries) <= 1 { return none }
   webs = sample_webs(entries, sample_size)
   night = choose_cages(entries, webs)
-  if not webs.any(
-    other => tells_apart(night, webs[0], other)
-      and is_allowed(entries, webs[0])
-      and is_allowed(entries, other)
-  ) {
-    panic("the suggested cages might rule out no web")
-  }
 
+  // The search isn't proved, so its answer is checked by the rules of the night.
+  one = webs[0]
+  other = webs.first_where(it => tells_apart(night, one, it)) else panic("the cages show nothing")
+  if not (is_allowed(entries, one) and is_allowed(entries, other)) { panic("the sample is wrong") }
   night
+}
+
+// Whichever web is the hidden one, the page counts fewer possible webs at the next dawn.
+pub proof fn a_suggestion_leaves_fewer_webs(
+  hidden: Web,
+  nights: [Night],
+  night: Night,
+  later: [Night],
+) {
+  spec before = write_up(hidden, nights)
+  spec after = write_up(hidden, later)
+
+  require suggest(before) == night, later == nights + [night]
+
+  claim count_fitting_webs(after) < count_fitting_webs(before)
+
+  the_next_dawn(hidden, nights, night, later)
+  prove every web: Web {
+    if allows(before, web) and tells_apart(night, web, hidden) {
+      count_fitting_webs(after) < count_fitting_webs(before)
+    }
+  } by {
+    if allows(before, web) and tells_apart(night, web, hidden) {
+      fewer_webs_are_counted(before, after, web)
+    }
+  }
 }
 
 fn is_allowed(entries: [Entry], web: Web) -> Bool {

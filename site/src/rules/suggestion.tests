@@ -1,4 +1,3 @@
-import ./notebook { write_up }
 import ./square { Place, Square, max_number }
 import ./study { Study }
 
