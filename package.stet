@@ -8,4 +8,7 @@ limits site
   only site/src/rules/secret may use site/src/rules/square.Square.hidden_web
   only site/src/game may use site/src/rules/secret.stet
 
+  // No view can get help without the study being marked as having taken it.
+  only site/src/game may use site/src/rules/hint.stet, site/src/rules/suggestion.stet
+
 ui site/
