@@ -138,15 +138,6 @@ pub fn is_settled(entries: [Entry], link: Link, is_there: Bool) -> Bool {
     :scares(_, _) => entries.list()
   }
 
-  prove every web: Web {
-    is_against(supposed, link, is_there, web)
-      == (allows(entries, web) and web.has(link) != is_there)
-  } by {
-    if link is :takes(taker, food) {
-      one_more_cage(entries, supposed, supposing(taker, food, not is_there), web)
-    }
-  }
-
   for number in 0..1024 {
     invariant every earlier in 0..number { not is_refuted(entries, link, is_there, earlier) }
 

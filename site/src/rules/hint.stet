@@ -121,7 +121,7 @@ fn trimmed(entries: [Entry], fact: Fact) -> List<Entry> {
 
   var kept = entries.list()
   for at in reverse 0..entries.size {
-    invariant at <= kept.size and fact.follows_from(kept) and every it in kept { entries.has(it) }
+    // Each cage that has been tried and kept is needed.
     invariant every later in at..kept.size { not fact.can_spare(kept, later) }
 
     others = kept[..at] + kept[at + 1..]

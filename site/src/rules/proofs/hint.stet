@@ -4,8 +4,6 @@ part of hint
 proof fn more_cages_show_more(fact: Fact, fewer: [Entry], more: [Entry]) {
   require every it in fewer { more.has(it) }
   claim fact.follows_from(more) or not fact.follows_from(fewer)
-
-  prove every web: Web { allows(fewer, web) or not allows(more, web) }
 }
 
 // A cage that was needed is still needed once an earlier one has been dropped.

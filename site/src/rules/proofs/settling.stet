@@ -39,19 +39,12 @@ proof fn counted_just_if_allowed(entries: [Entry], scares: Web, number: Int) {
 proof fn one_scrap_shows_a_diet(web: Web, cage: Cage, taker: Visitor, food: Food) {
   require every it: Visitor { cage.admits(it) == (it == taker) }, cage.pile(food) == 1
   claim left_over(web, cage, food) == Int(not web.has(:takes(taker, food)))
-
-  prove every it: Visitor { guests(web, cage).has(it) == (it == taker) }
 }
 
 // A web against the link is one that fits the supposed cages, and has the link's scare the other
 // way.
 spec fn is_against(supposed: [Entry], link: Link, is_there: Bool, web: Web) -> Bool {
   allows(supposed, web) and not (link is :scares(_, _) and web.has(link) == is_there)
-}
-
-proof fn one_more_cage(entries: [Entry], longer: [Entry], entry: Entry, web: Web) {
-  require longer == entries + [entry]
-  claim allows(longer, web) == (allows(entries, web) and entry.fits(web))
 }
 
 // Whether some web with these scares has the link the other way.

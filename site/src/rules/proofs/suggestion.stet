@@ -10,7 +10,6 @@ proof fn the_next_dawn(hidden: Web, nights: [Night], night: Night, later: [Night
     if allows(after, web) { allows(before, web) and not tells_apart(night, web, hidden) }
   } by {
     if allows(after, web) {
-      prove every at, entry in before { entry.cage == after[at].cage and entry.fits(web) }
       prove every at in 0..3 {
         after[before.size + at].cage == night.cages[at] and after[before.size + at].fits(web)
       }
