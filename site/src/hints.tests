@@ -136,3 +136,11 @@ test "a hint comes into view, and the chart holds still when a press on it makes
   expect answer(tab) == []
     and (tab.bounding_box(box("the cats take apple")).y - before.y).abs() < 1.0
 }
+
+test "a hint is given, and costs its star, even while nothing can be saved" {
+  set_time_limit(120s)
+  tab = open_study(first_dawn(216))
+  tab.set_storage_full(true)
+  expect ask(tab) == "Cage 1C alone shows that the mice take cheese."
+  expect stars_for_exact_web(tab) == 2
+}
