@@ -55,7 +55,7 @@ view Grid(title: Str, targets: [Node]) {
 }
 
 view Heading(node: Node) {
-  <span class="heading" role="img" aria-label={node.label()} title={node.label()}>
+  <span class="heading" role="img" aria-label={node.label()}>
     match node {
       :visitor(visitor) => <Portrait visitor={visitor}/>
       :food(food) => <Morsel food={food}/>
