@@ -15,6 +15,7 @@ square that's started over is a fresh study, with all its stars.
 
     stet run --watch    # serves the page at http://127.0.0.1:8080
     stet test           # needs Node 22.15 or later, and Chromium
+    stet test --scripts # also times the help in Chromium, and needs Python 3
     stet prove
     stet release        # writes the site to site/dist
 
@@ -61,7 +62,8 @@ nothing. Both kinds of help answer within a second.
 
 **Help has a price.** Once a hint has named a link, or a suggestion has set the cages, the study
 earns two stars at most. That's saved with the study. The chart is free, and so is an answer with
-nothing to offer. Older saves open with no crosses and no help used.
+nothing to offer. Older saves open with no crosses and no help used. While the browser can't save,
+help is still given and still costs its star, but a reload loses that along with every other move.
 
 ## What's proved
 
@@ -88,18 +90,29 @@ view draws. Each covers the calls that return: that they do is only tested.
 - **The number of possible webs is exact,** for any notebook and any piles. (`census.stet`) The
   hidden web is always among them, and a drawing that's called the only one left is marked as
   right. (`standing.stet`)
+- **A hint is never wrong.** What it says is true of the hidden web, and of every web that the cages
+  it shows would allow. Those cages are from the notebook, and if there are several, none can be
+  spared. It names a link just when the chart lacks something that's settled, and otherwise its
+  number of open links is exact. Which link comes first is only tested. (`hint.stet`, `census.stet`)
+- **Whatever a suggested night shows, fewer webs are possible after it,** and there's no suggestion
+  just when no more than one web is left. This holds because the cages are checked on every call,
+  and the search panics if they fail. That they never do is only tested. (`suggestion.stet`)
 - **Until the web is presented, only its counts get out.** Two hidden webs that gave the same counts
   disclose just the same to the page. (`secret.stet`) The compiler lets no other module ask a square
   for its web, and lets only `game.stet` ask for a disclosure (package.stet). That `game.stet` asks
   about the saved study, and not some other, is only tested. The web is worked out in the browser
-  from the square's kind and number, so it isn't kept from someone who opens a debugger.
+  from the square's kind and number, so it isn't kept from someone who opens a debugger. A hint is a
+  plain function of a notebook and a chart, and a suggestion of a notebook, so help knows no more.
 - **A study has at most five nights.** None of its methods, even a new one, can change a past night,
-  change the cages except at dusk, or change anything once the web is presented. Setting a cage, a
-  door, a pile or a link changes that one alone. (`study.stet`, `cage.stet`) The page presents a web
-  only after a yes in a dialog, though that proof rests on Stet's experimental model of a page.
-  (site/src/app.stet) That it's the same web that was asked about is checked as the page runs.
+  change the cages except at dusk, give back help, or change anything once the web is presented.
+  Setting a cage, a door, a pile or a link's mark changes that one alone, and no link is both drawn
+  and crossed out. (`study.stet`, `cage.stet`) The page presents a web only after a yes in a dialog,
+  though that proof rests on Stet's experimental model of a page. (site/src/app.stet) That it's the
+  same web that was asked about is checked as the page runs.
 - **The marking finds no errors just when the drawing has exactly the hidden links,** and only then
-  are there stars: three within three nights, two in four, and one in five. (`verdict.stet`)
+  are there stars: three within three nights, two in four, and one in five. **A study that's marked
+  as helped never earns three.** (`verdict.stet`) The compiler lets only `game.stet` ask for help.
+  That it marks the study when it does, and that the report uses that mark, is only tested.
 - A replay's story has each visitor shut out, scared off or let in as it was that night, with its
   share of each pile. Turning that into frames is only tested. (`story.stet`)
 
@@ -110,18 +123,24 @@ view draws. Each covers the calls that return: that they do is only tested.
 - All 2,997 can be solved from the counts alone, with the fifteen cages that five nights allow.
   A search that isn't among the tests found, for each, nine cages that leave only its web, so three
   stars are never out of reach. Finding those cages without knowing the web can take luck.
-- A replay shows each scrap once, sends it to whoever took it, and ends on the count at dawn.
-- All that the page shows and does: the figures, the drawing, the stars, saving, two tabs at once,
-  and narrow screens. One study of five nights, with uneven piles, has its figures read back.
+- In each of the 2,997, the first night as it's set and then suggestions leave one web by the fifth
+  dawn, and by the fourth in nine of ten squares of each kind.
+- Hints and suggestions answer within a second, in Chromium on the built site. That's tried on six
+  notebooks, up to the largest, where the slowest took about 140 ms. (site/test)
+- A replay shows each scrap once, sends it to whoever took it, and ends on the count at dawn. Its
+  log keeps in step with its tally.
+- All that the page shows and does: the figures, the drawing, the chart, the stars, saving, two tabs
+  at once, and narrow screens. One study of five nights, with uneven piles, has its figures read back.
 - Two squares with the same counts show the same words, controls and number of shapes, from the
-  first dusk until the web is presented. That's tried on one pair of each kind, for one night.
+  first dusk until the web is presented. That's tried on one pair of each kind, for one night, with
+  a hint and a suggestion.
 
-A night and the number of possible webs are also tested against plain models, in case a claim
-shares a mistake with the code.
+A night, the number of possible webs and the settled links are also tested against plain models, in
+case a claim shares a mistake with the code.
 
 ## What's checked as the page runs
 
-A saved study that breaks the limits on nights, piles or links isn't loaded, and the page starts the
+A saved study that breaks the limits on nights, piles or marks isn't loaded, and the page starts the
 first square instead, without a message. The old text is kept under "study.unread".
 
 A move is only made if the saved study is the one on the screen. A tab that has missed another's
@@ -130,6 +149,8 @@ moves catches up instead, and says so. The compiler lets no save go around that 
 ## The controls
 
 - Presses on the night's button that are less than half a second apart count as one.
+- Each press on a box in the chart moves its link on, from blank to drawn to crossed out to blank.
+  The box that a hint names is outlined.
 - Escape, or a second finger on a card, calls off a drag.
 - "New square" warns if the study has a night, a link, a cross or a changed cage, or has taken help,
   and hasn't been presented.
@@ -143,4 +164,6 @@ replay's frames, `art/` draws the square, and `views/` has the controls.
 
 The page uses Stet's look, icons, dialog, toasts and data table. It leaves out tabs, since the
 replay's night and version are two settings of one picture, for which the look's segmented buttons
-do. It leaves out tooltips, since each message has a place beside the thing that it's about.
+do. It leaves out tooltips, since each message has a place beside the thing that it's about. The chart
+is two data tables without the grid's cell cursor, which is for selecting, typing and pasting. Its
+boxes are plain buttons.
