@@ -1,4 +1,5 @@
 import ./cage { Cage }
+import ./census { count_fitting_webs }
 import ./square { Place, SquareNumber }
 import ./study { Study }
 
@@ -21,8 +22,12 @@ test "a link that one cage settles comes before those that need several" {
   expect summary(find_hint(entries, Chart {})) == (:takes(:mice, :cheese), true, ["1C"])
   expect summary(find_hint(entries, drawing([:takes(:mice, :cheese)])))
     == (:takes(:sweeper, :fish), true, ["1B", "1C"])
-  expect summary(find_hint(first_night(:town, 923), Chart {}))
-    == (:takes(:sweeper, :bread), true, ["1B"])
+}
+
+test "one cage can settle a link while 712,900 webs are still possible" {
+  entries = first_night(:town, 923)
+  expect count_fitting_webs(entries) == 712_900
+  expect summary(find_hint(entries, Chart {})) == (:takes(:sweeper, :bread), true, ["1B"])
 }
 
 test "a wrong mark comes first, unless its link is open" {
