@@ -65,6 +65,25 @@ earns two stars at most. That's saved with the study. The chart is free, and so 
 nothing to offer. Older saves open with no crosses and no help used. While the browser can't save,
 help is still given and still costs its star, but a reload loses that along with every other move.
 
+## Undo
+
+These must always hold:
+
+- A change and then "Undo" leave the cages and the chart exactly as they were.
+- Changes are undone one at a time, latest first, and none is skipped.
+
+**"Undo"** takes back the latest change to the cages or the chart, and says what it undid. Ctrl+Z or
+Cmd+Z does the same, except in a dialog. A change is whatever one press or drag did: a door, a scrap,
+a suggestion's three cages, an arrow or a box. A press that changed nothing doesn't count. The result
+is saved like any move, and there's no redo.
+
+It reaches back to the latest dawn, or before that to the study's start, however many changes that
+is. A reload, a new square or a move in another tab leaves nothing to undo. The button is disabled
+when there's nothing to undo, while night falls, and after presenting.
+
+**It puts back only the cages and the chart.** A night that has been set up stays set up, and help
+stays paid for. So undoing a suggestion brings back the player's own cages, but not the third star.
+
 ## What's proved
 
 The files named here are in site/src/rules. These proofs are about the rules, and not about what a
@@ -152,6 +171,8 @@ moves catches up instead, and says so. The compiler lets no save go around that 
 - Each press on a box in the chart moves its link on, from blank to drawn to crossed out to blank.
   The box that a hint names is outlined.
 - Escape, or a second finger on a card, calls off a drag.
+- When the chart changes by any means but drawing on the web, the line under the web goes back to
+  its instructions, and a link that's half drawn is called off.
 - "New square" warns if the study has a night, a link, a cross or a changed cage, or has taken help,
   and hasn't been presented.
 - A move in another tab calls off a night that's falling, and a link that's half drawn.
