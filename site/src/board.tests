@@ -136,3 +136,10 @@ test "no arrow comes near a label, even with the wide halo of a missed one" {
     expect not lines.any(line => line.overlaps(margin))
   }
 }
+
+test "both labels are level, and start at the same edge" {
+  tab = open_tab("/")
+  [scares, takes] = tab.bounding_boxes(css(".links text")) else panic("there aren't two labels")
+  expect scares.width > scares.height and takes.width > takes.height
+  expect (scares.x - takes.x).abs() < 1.0
+}

@@ -24,7 +24,7 @@ pub fn Node.label(self) -> Str {
 pub fn Node.center(self) -> Point {
   match self {
     :visitor(visitor) => Point { x: 40.0 + 80.0 * F64(Int(visitor)), y: 140.0 }
-    :food(food) => Point { x: 56.0 + 96.0 * F64(Int(food)), y: 360.0 }
+    :food(food) => Point { x: 71.0 + 86.0 * F64(Int(food)), y: 360.0 }
   }
 }
 
@@ -52,11 +52,13 @@ pub fn curve_of(link: Link) -> Curve {
   }
 }
 
-// The ends fan out along a card's edge, so that no two links share one.
+// The ends fan out along a card's edge, so that no two links share one. Each visitor's fan leans
+// toward the middle, which leaves room for the label "takes" beside the sweeper's.
 fn diet_curve(taker: Visitor, food: Food) -> Curve {
   (from, to) = (Node.visitor(taker).center(), Node.food(food).center())
+  lean = 8.0 * F64(2 - Int(taker))
   Curve {
-    start: Point { x: from.x + 10.0 * F64(Int(food)) - 15.0, y: from.y + card_height / 2.0 },
+    start: Point { x: from.x + lean + 8.0 * F64(Int(food)) - 12.0, y: from.y + card_height / 2.0 },
     end: Point { x: to.x + 12.0 * F64(Int(taker) - 2), y: to.y - card_height / 2.0 - 8.0 },
     start_bend: 24.0,
     end_bend: -30.0,

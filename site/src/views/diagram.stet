@@ -12,8 +12,7 @@ pub view Links(children: view()) {
     aria-label="Links"
   >
     <text x="0" y="14">"scares"</text>
-    // Beside the sweeper's arrow to bread, there's only room for this on its side.
-    <text transform="translate(10 250) rotate(-90)" text-anchor="middle">"takes"</text>
+    <text x="0" y="254">"takes"</text>
     children()
   </svg>
 }
