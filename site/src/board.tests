@@ -1,5 +1,5 @@
 import test_tabs { BoundingBox, css, open_blank_tab, open_tab }
-import ./helpers { arrows, card, draw, open_study }
+import ./helpers { arrows, box, card, draw, instructions, open_study }
 import ./rules/square { Square }
 import ./rules/study { Study }
 import ./rules/web { possible_links }
@@ -15,6 +15,29 @@ test "two clicks draw a link, and the same two rub it out" {
   expect tab.is_visible("Rubbed out: the cats eat fish. Do the same again to undo that.")
   tab.reload()
   expect arrows(tab) == ["the sweeper scares the mice", "the sweeper sweeps up apple"]
+}
+
+test "the line under the web goes back to its instructions when a box changes the chart" {
+  tab = open_tab("/")
+  draw(tab, "cats", "apple")
+  tab.click("Let ants into cage C")
+  expect tab.texts(css(".hint")) == ["Drawn: the cats eat apple. Do the same again to undo that."]
+  tab.click(box("the cats take apple"))
+  expect tab.name_of(box("the cats take apple")) == "the cats take apple: crossed out"
+  expect tab.texts(css(".hint")) == [instructions]
+
+  // The old line doesn't come back with the chart that it was about.
+  for _ in 0..2 { tab.click(box("the cats take apple")) }
+  expect arrows(tab) == ["the cats eat apple"] and tab.texts(css(".hint")) == [instructions]
+}
+
+test "a press on a box calls off a link that's half drawn" {
+  tab = open_tab("/")
+  tab.click(card("cats"))
+  tab.click(box("the ants take fish"))
+  expect tab.texts(css(".hint")) == [instructions]
+  draw(tab, "mice", "cheese")
+  expect arrows(tab) == ["the ants eat fish", "the mice eat cheese"]
 }
 
 test "a link that can't be is explained, and not drawn" {

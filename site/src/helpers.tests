@@ -5,6 +5,8 @@ import ./rules/square { Place, Square, SquareNumber }
 import ./rules/study { Study }
 import ./words
 
+pub const instructions = "Drag from a visitor to a food that it takes, or to a visitor that it scares. Or click one and then the other."
+
 // Opens the page in a browser that has this study saved.
 pub fn open_study(saved: Study, browser: Str = "tab") -> BrowserTab {
   tab = open_blank_tab(browser: browser)

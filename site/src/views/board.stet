@@ -19,6 +19,9 @@ pub view Board() {
   var is_press_spent = false
   var hint: Text = instructions
 
+  // The chart as the board last left it or found it, which tells its own changes from the rest.
+  var known_chart = game.chart
+
   fn let_go() {
     if @drag is not none { @is_press_spent = true }
     (@chosen, @drag, @hint) = (none, none, instructions)
@@ -28,6 +31,13 @@ pub view Board() {
     restart on game.replacements
 
     let_go()
+  }
+
+  task follow_chart {
+    restart on game.chart
+
+    if game.chart != @known_chart { let_go() }
+    @known_chart = game.chart
   }
 
   fn connect(from: Visitor, target: Node) {
@@ -41,6 +51,7 @@ pub view Board() {
 
     verb = if game.current.sketch.has(link) { "Rubbed out" } else { "Drawn" }
     game.toggle_link(link)
+    @known_chart = game.chart
     @hint = "{verb}: {words.clause(link)}. Do the same again to undo that."
   }
 
