@@ -153,6 +153,17 @@ pub fn Study.take_suggestion(edit self, suggested: Night) {
   if @phase == :dusk { (@plan, @is_helped) = (suggested, true) }
 }
 
+// Takes the cages and the chart from an earlier study, and nothing else, so help stays paid for.
+pub fn Study.restore(edit self, earlier: Study) {
+  claim identical(self, Study { ..old self, plan: @plan, sketch: @sketch, crosses: @crosses })
+  claim @plan == if @phase == :dusk { earlier.plan } else { old @plan }
+  claim @phase == :presented or (@sketch == earlier.sketch and @crosses == earlier.crosses)
+
+  if @phase == :presented { return }
+  (@sketch, @crosses) = (earlier.sketch, earlier.crosses)
+  if @phase == :dusk { @plan = earlier.plan }
+}
+
 pub fn Study.present(edit self) {
   claim identical(self, Study { ..old self, phase: @phase })
   claim @phase == if @nights.is_empty() { :dusk } else { :presented }
