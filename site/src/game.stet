@@ -5,12 +5,14 @@ import ./rules/cage { Cage }
 import ./rules/census { count_fitting_webs }
 import ./rules/chart { Mark }
 import ./rules/hint { Hint, find_hint }
+import ./rules/history { History }
 import ./rules/notebook
 import ./rules/secret { Secret }
 import ./rules/square { Square }
 import ./rules/study { Night, Spot, Study }
 import ./rules/suggestion { suggest }
 import ./rules/web { Link, Web }
+import ./words
 
 // This square's animals behave much as one would guess, and its first night runs backward.
 const first_square = Square { place: :village, number: 216 }
@@ -25,6 +27,10 @@ pub var replacements = 0
 
 pub live current = @saved.value
 pub live is_dark = pass_night.running
+
+// This tab's own changes. They aren't saved, so a reload leaves nothing to undo.
+var history = History()
+pub live can_undo = not @history.steps.is_empty() and not @is_dark
 
 // The square and the entries have values of their own, so that what follows from them isn't redone
 // after every move.
@@ -56,9 +62,11 @@ task forget_answer {
   @answered = none
 }
 
-// A night that's falling is called off, since it was meant for the old study.
+// A night that's falling is called off, and the history is dropped, since both were meant for the
+// old study.
 fn note_replacement() {
   pass_night.stop()
+  @history = History()
   @replacements += 1
 }
 
@@ -79,35 +87,51 @@ fn make(move: pure fn(edit Study)) -> ignorable Bool {
   is_made
 }
 
-pub fn set_cage(spot: Spot, changed: Cage) { make(it => it.set_cage(spot, changed)) }
+// Makes a move within the study, and tells the history of it.
+fn play(move: pure fn(edit Study)) -> ignorable Bool {
+  before = copy @current
+  is_made = make(move)
+  if is_made { @history.note(before, @current) }
+  is_made
+}
+
+pub fn set_cage(spot: Spot, changed: Cage) { play(it => it.set_cage(spot, changed)) }
 
 pub action pass_night() {
   skip if running
 
   await sleep(darkness)
-  make(it => it.pass_night())
+  play(it => it.pass_night())
 }
 
-pub fn begin_evening() { make(it => it.begin_evening()) }
+pub fn begin_evening() { play(it => it.begin_evening()) }
 
-pub fn toggle_link(link: Link) { make(it => it.toggle_link(link)) }
+pub fn toggle_link(link: Link) { play(it => it.toggle_link(link)) }
 
-pub fn set_mark(link: Link, mark: Mark) { make(it => it.set_mark(link, mark)) }
+pub fn set_mark(link: Link, mark: Mark) { play(it => it.set_mark(link, mark)) }
 
 // A link is only named once the study has been saved as having taken help.
 pub fn ask_for_hint() {
   found = find_hint(@entries, @chart)
-  if make(it => if found is :named(_, _) { it.take_hint() }) { @answered = found }
+  if play(it => if found is :named(_, _) { it.take_hint() }) { @answered = found }
 }
 
 // Returns the cages, or none if only one web is left.
 pub fn suggest_cages() -> Night? {
   suggested = suggest(@entries)
-  if suggested is some(night) { make(it => it.take_suggestion(night)) }
+  if suggested is some(night) { play(it => it.take_suggestion(night)) }
   suggested
 }
 
-pub fn present() { make(it => it.present()) }
+pub fn undo() {
+  if not @can_undo { return }
+  changed = copy @current
+  var restored = copy changed
+  @history.undo(edit restored)
+  if make(it => it = copy restored) { toasts.show(words.undone(changed, restored), kind: :success) }
+}
+
+pub fn present() { play(it => it.present()) }
 
 pub fn start(chosen: Square) {
   note_replacement()

@@ -66,6 +66,20 @@ test "no move changes a study that the player hasn't seen, and she's shown it in
   expect tab.texts(css("hgroup p")) == [newer.square.title()] and tab.count(css(".arrow")) == 1
   expect tab.has_text(css(".toast"), "the study had changed in another tab")
   expect tab.has_text(css(".hint"), "Drag from a visitor") and tab.count(css(".answer p")) == 0
+  expect tab.is_disabled("Undo")
+}
+
+test "a tab that missed another's move doesn't undo over it, and is left with nothing to undo" {
+  set_time_limit(120s)
+  tab = open_study(first_dawn(216))
+  draw(tab, "cats", "fish")
+  draw(tab, "ants", "apple")
+  var newer = first_dawn(216)
+  newer.toggle_link(:takes(:mice, :cheese))
+  save_unheard(tab, newer)
+  if each(true, false) { tab.click("Undo") } else { draw(tab, "cats", "mice") }
+  expect tab.stored(:local, "study") == json.encode(newer) and tab.is_disabled("Undo")
+  expect tab.count(css(".toast")) == 1 and tab.has_text(css(".toast"), "in another tab")
 }
 
 test "a tab that missed another's hint doesn't save over it" {

@@ -1,9 +1,11 @@
 // Phrases that the page builds from the game's values.
 import ./rules/cage { Cage }
 import ./rules/cast { Food, Visitor }
+import ./rules/chart { Mark }
 import ./rules/evidence { tell_apart }
 import ./rules/notebook { Entry, Surprise }
-import ./rules/web { Link, Web }
+import ./rules/study { Spot, Study }
+import ./rules/web { Link, Web, possible_links }
 
 pub const help_was_used = "Help was used, so this study earns two stars at most."
 
@@ -57,6 +59,48 @@ expect statement(:takes(:sweeper, :fish)) == "the sweeper takes fish"
 expect statement(:scares(:sweeper, :ants), is_there: false) == "the sweeper doesn't scare the ants"
 expect statement(:scares(:cats, :mice)) == "the cats scare the mice"
 expect statement(:takes(:mice, :bread), is_there: false) == "the mice don't take bread"
+
+// What "Undo" took back, given the study before and after it.
+pub fn undone(changed: Study, restored: Study) -> Text {
+  for link in possible_links {
+    (mark, earlier) = (changed.chart().mark(link), restored.chart().mark(link))
+    if mark != earlier {
+      return "Undid {marking(mark)} “{statement(link)}”. It's {earlier.label} again."
+    }
+  }
+
+  presses = Spot.all.flat_map(
+    spot => presses_between(restored.plan.cage(spot), changed.plan.cage(spot), spot)
+  )
+
+  // Only a suggestion does the work of several presses at once.
+  if presses is [press] { "Undid {press}." } else { "Undid the suggested cages. {help_was_used}" }
+}
+
+table marking(mark: Mark) -> Str {
+  :blank   => "clearing"
+  :drawn   => "drawing"
+  :crossed => "crossing out"
+}
+
+// Each press that it takes to turn one cage into another.
+fn presses_between(earlier: Cage, later: Cage, spot: Spot) -> List<Text> {
+  var presses = List<Text>()
+  for visitor in Visitor.all.filter(it => earlier.admits(it) != later.admits(it)) {
+    (verb, way) = if later.admits(visitor) { ("letting", "into") } else { ("shutting", "out of") }
+    presses.push("{verb} the {visitor.name} {way} cage {spot.letter}")
+  }
+
+  for food in Food.all {
+    added = later.pile(food) - earlier.pile(food)
+    (verb, way) = if added > 0 { ("adding", "to") } else { ("taking", "from") }
+    for _ in 0..added.abs() {
+      presses.push("{verb} {food.name} {way} cage {spot.letter}, which has {earlier.pile(food)} again")
+    }
+  }
+
+  presses
+}
 
 pub fn shown_by(evidence: [Entry]) -> Text {
   tags = listed(evidence.map(entry => entry.tag()))

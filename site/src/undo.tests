@@ -1,0 +1,159 @@
+import test_tabs { BrowserTab, css, open_tab, wait }
+import ./helpers {
+  arrows, box, card, draw, first_dawn, instructions, open_study, pass_night, present,
+  stars_for_exact_web,
+}
+
+with test_tabs
+
+// Presses "Undo", and returns what the newest toast says, without its own button.
+fn undo(tab: BrowserTab) -> Text {
+  tab.click("Undo")
+  said = tab.texts(css(".toast")).first() else panic("it said nothing")
+  said.replace(" ×", "")
+}
+
+fn piles(tab: BrowserTab, spot: Str) -> List<Text> { tab.texts(css("[data-spot={spot}] .pile b")) }
+
+fn is_open(tab: BrowserTab, door: Str) -> Bool { tab.attribute(door, "aria-pressed") == "true" }
+
+test "changes are undone one at a time, latest first, back to the study's start" {
+  tab = open_tab("/")
+  expect tab.is_disabled("Undo")
+  tab.click("Let ants into cage A")
+  for _ in 0..2 { tab.click("Less bread in cage B") }
+  draw(tab, "mice", "cheese")
+
+  expect undo(tab) == "Undid drawing “the mice take cheese”. It's blank again."
+  expect arrows(tab) == [] and piles(tab, "b") == ["4", "6", "6", "6"]
+  for bread in ["5", "6"] {
+    expect undo(tab) == "Undid taking bread from cage B, which has {bread} again."
+    expect piles(tab, "b") == [bread, "6", "6", "6"] and not is_open(tab, "Let ants into cage A")
+  }
+
+  expect undo(tab) == "Undid shutting the ants out of cage A."
+  expect is_open(tab, "Let ants into cage A") and tab.is_disabled("Undo")
+  tab.click("New square")
+  expect not tab.has_text(css("dialog"), "This throws away")
+}
+
+test "an added scrap and each press on a box are named as they're undone" {
+  tab = open_tab("/")
+  tab.click("Less fish in cage C")
+  tab.click("More apple in cage C")
+  for _ in 0..3 { tab.click(box("the cats scare the mice")) }
+  expect undo(tab) == "Undid clearing “the cats scare the mice”. It's crossed out again."
+  expect undo(tab) == "Undid crossing out “the cats scare the mice”. It's drawn again."
+  expect undo(tab) == "Undid drawing “the cats scare the mice”. It's blank again."
+  expect undo(tab) == "Undid adding apple to cage C, which has 6 again."
+  expect piles(tab, "c") == ["6", "6", "5", "6"]
+}
+
+test "it reaches back to the latest dawn, and leaves the next night set up" {
+  tab = open_tab("/")
+  tab.click("Less cheese in cage C")
+  tab.click("Let night fall")
+  expect tab.is_disabled("Undo")
+  wait(3s)
+  expect tab.is_disabled("Undo")
+  expect tab.texts(css("[data-spot=c] .counts b"))[1] == "3"
+  expect tab.texts(css("[data-spot=c] .counts small"))[1] == "left of 5"
+
+  draw(tab, "mice", "cheese")
+  expect tab.texts(css(".progress dd"))[1] == "1 of 3"
+  tab.click("Set up night 2")
+  tab.click("Let cats into cage C")
+  expect undo(tab) == "Undid letting the cats into cage C."
+  expect not is_open(tab, "Let cats into cage C") and arrows(tab) == ["the mice eat cheese"]
+  tab.click("Undo")
+  expect arrows(tab) == [] and tab.texts(css(".progress dd"))[1] == "0 of 3"
+  expect tab.is_visible("Night 2 of 5") and piles(tab, "c") == ["6", "5", "6", "6"]
+  expect tab.is_disabled("Undo")
+}
+
+test "a link that's drawn in the dark is from before the dawn" {
+  tab = open_tab("/")
+  tab.click("Let night fall")
+  draw(tab, "mice", "cheese")
+  expect tab.is_disabled("Undo")
+  wait(3s)
+  expect tab.is_disabled("Undo") and arrows(tab) == ["the mice eat cheese"]
+}
+
+test "a drag that draws nothing doesn't count, and there's no redo" {
+  set_time_limit(120s)
+  tab = open_tab("/")
+  draw(tab, "cats", "mice")
+  tab.drag(card("ants"), card("cats"))
+  tab.click("Undo")
+  expect arrows(tab) == [] and tab.texts(css(".hint")) == [instructions]
+  draw(tab, "ants", "bread")
+  tab.click("Undo")
+  expect tab.count(css(".chart .blank")) == 30 and tab.is_disabled("Undo")
+}
+
+test "a move in another tab leaves nothing to undo, and an undo reaches both tabs" {
+  (first, second) = (open_tab("/"), open_tab("/"))
+  draw(first, "cats", "fish")
+  expect first.is_enabled("Undo")
+  draw(second, "mice", "cheese")
+  expect arrows(first) == ["the cats eat fish", "the mice eat cheese"] and first.is_disabled("Undo")
+  second.click("Undo")
+  for tab in [first, second] {
+    expect arrows(tab) == ["the cats eat fish"] and tab.is_disabled("Undo")
+  }
+}
+
+test "a new square leaves nothing to undo" {
+  tab = open_tab("/")
+  draw(tab, "cats", "fish")
+  tab.click("New square")
+  tab.type(css("dialog [inputmode]"), each("216", "217"))
+  tab.click("Start")
+  expect tab.is_disabled("Undo")
+}
+
+test "one undo brings back all three cages from under a suggestion, whose price stays paid" {
+  set_time_limit(120s)
+  tab = open_study(first_dawn(216))
+  tab.click("Set up night 2")
+  for letter in ["A", "B", "C"] {
+    tab.click("Let ants into cage {letter}")
+    tab.click("Less fish in cage {letter}")
+  }
+
+  cages = css(".pile b, .doors [aria-pressed=true]")
+  own = tab.texts(cages)
+  for _ in 0..2 { tab.click("Suggest cages") }  // The second press changes nothing.
+  expect tab.texts(cages) != own and tab.has_text(css(".suggestion"), "Whatever these cages show")
+  expect undo(tab)
+    == "Undid the suggested cages. Help was used, so this study earns two stars at most."
+  expect tab.texts(cages) == own and not tab.has_text(css(".suggestion"), "Whatever these cages")
+  for _ in 0..6 { tab.click("Undo") }
+  expect tab.is_disabled("Undo")
+  tab.reload()
+  expect stars_for_exact_web(tab) == 2
+}
+
+test "a hint isn't a change, and an undo from before it takes away its answer but not its price" {
+  set_time_limit(120s)
+  tab = open_study(first_dawn(216))
+  draw(tab, "mice", "bread")
+  tab.click("Hint")
+  expect tab.count(css(".answer p")) == 1
+  tab.click("Undo")
+  expect arrows(tab) == [] and tab.count(css(".answer p")) == 0 and tab.is_disabled("Undo")
+  expect stars_for_exact_web(tab) == 2
+}
+
+test "changes are undone even while nothing can be saved" {
+  tab = open_tab("/")
+  draw(tab, "cats", "fish")
+  tab.set_storage_full(true)
+  draw(tab, "mice", "cheese")
+  draw(tab, "ants", "apple")
+  tab.click("Undo")
+  expect arrows(tab) == ["the cats eat fish", "the mice eat cheese"]
+  for _ in 0..2 { tab.click("Undo") }
+  expect arrows(tab) == [] and tab.is_disabled("Undo")
+}
