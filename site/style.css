@@ -9,26 +9,30 @@
   --night: #16162b;
   --paper: #fbf4e2;
   --ink: #3a2d2a;
+  --bar-height: 3.6rem;
   background: var(--night);
 }
 
 body { background: none; }
 
 .page { max-width: 84rem; margin: 0 auto; padding: 0 1.25rem 2.5rem; background: none; }
-.page > header { display: flex; flex-wrap: wrap; align-items: center; gap: 0.5rem; padding: 0.8rem 0; }
+
+/* The bar stays at the top of the window, so that "Undo" is in reach wherever a slip is made. */
+.page > header, .tools { position: sticky; top: 0; z-index: 3; display: flex; align-items: center; gap: 0.5rem; min-height: var(--bar-height); background: var(--night); }
+.tools button { height: 2.7rem; }
 .page > header hgroup { display: flex; flex: 1; flex-wrap: wrap; align-items: baseline; gap: 0 1rem; }
 .page > header p { margin: 0; color: #b9b4d6; }
 h1, h2 { font-family: var(--font-heading); letter-spacing: 0; }
 h1 { color: #ffedb8; font-size: 1.8rem; white-space: nowrap; }
 
 main { display: grid; grid-template-columns: minmax(0, 1fr) 26rem; gap: 1.25rem; align-items: start; grid-template-rows: auto 1fr; }
-main > * { scroll-margin-top: 0.5rem; }
+main * { scroll-margin-top: calc(var(--bar-height) + 0.5rem); }
 
 /* The web stays in view beside both the square and the notebook. */
-.web-panel { position: sticky; top: 1rem; grid-area: 1 / 2 / span 2; }
+.web-panel { position: sticky; top: var(--bar-height); grid-area: 1 / 2 / span 2; }
 
 /* With its chart it can be taller than the window, and then it sticks once its foot is in view. */
-@media (height < 70rem) {
+@media (height < 73rem) {
   .web-panel:has(.chart) { top: auto; bottom: 1rem; align-self: end; }
 }
 
@@ -81,6 +85,10 @@ button.lamp:hover { background: #ffe7a6; }
 .sheet, dialog { --secondary: #efe3c6; --accent: #e6d7b2; }
 dialog { width: 34rem; background: var(--paper); color: var(--ink); }
 
+/* Messages come under the bar, clear of the night's button. Of a run of undos, only the latest shows. */
+.toasts { --toasts-inset: var(--bar-height) 1rem auto auto; }
+.toast[data-kind="success"] ~ .toast[data-kind="success"] { display: none; }
+
 .from-sweeper { --visitor: #25805f; }
 .from-cats { --visitor: #d9772b; }
 .from-pigeons { --visitor: #4f6db3; }
@@ -122,7 +130,12 @@ dialog { width: 34rem; background: var(--paper); color: var(--ink); }
 }
 
 @media (width < 40rem) {
-  .page > header hgroup { flex-basis: 100%; }
+  /* The bar only has room for the buttons, so the title goes under it and scrolls away. */
+  .page { display: flex; flex-direction: column; }
+  .page > header { display: contents; }
+  .page > header hgroup { padding-bottom: 0.6rem; }
+  .tools { order: -1; flex-wrap: wrap; justify-content: space-between; gap: 0; }
+  .tools button { padding-inline: 2vw; }
   h1 { font-size: 1.55rem; }
   .strip { justify-content: center; }
 }

@@ -26,15 +26,17 @@ view Page() {
         <h1>"Who Eats the Leftovers"</h1>
         <p>{game.current.square.title()}</p>
       </hgroup>
-      <button disabled={not game.can_undo} on.click={game.undo()}>
-        <Icon name={icons.undo_2}/>"Undo"
-      </button>
-      <button class="ghost" on.click={@popup = :help}>
-        <Icon name={icons.book_open}/>"How to play"
-      </button>
-      <button class="ghost" on.click={@popup = :new_square}>
-        <Icon name={icons.map}/>"New square"
-      </button>
+      <div class="tools">
+        <button disabled={not game.can_undo} on.click={game.undo()}>
+          <Icon name={icons.undo_2}/>"Undo"
+        </button>
+        <button class="ghost" on.click={@popup = :help}>
+          <Icon name={icons.book_open}/>"How to play"
+        </button>
+        <button class="ghost" on.click={@popup = :new_square}>
+          <Icon name={icons.map}/>"New square"
+        </button>
+      </div>
     </header>
     <main>
       <Scene/>

@@ -157,3 +157,29 @@ test "changes are undone even while nothing can be saved" {
   for _ in 0..2 { tab.click("Undo") }
   expect arrows(tab) == [] and tab.is_disabled("Undo")
 }
+
+test "the button is in view from the cages, the web and the chart, and its message is clear of it" {
+  set_time_limit(120s)
+  (width, height) = each((320, 640), (390, 800), (844, 390), (1366, 768))
+  tab = open_tab("/")
+  tab.resize(width, height)
+  tab.tap("Less fish in cage B")
+  tab.tap(card("cats"))
+  for control in [card("fish"), "Let ants into cage C", box("the mice scare the ants")] {
+    tab.tap(control)
+    (pressed, button) = (tab.bounding_box(control), tab.bounding_box("Undo"))
+    expect 0.0 <= button.y and button.y + button.height <= F64(height) and button.height >= 40.0
+    tab.tap("Undo")
+    expect tab.count(css(".toast")) == 1
+    expect tab.bounding_box(control) == pressed
+    expect not tab.bounding_box(css(".toast")).overlaps(tab.bounding_box(css(".tools")))
+    wait(6s)
+  }
+}
+
+test "of a run of undos, the latest message alone shows" {
+  tab = open_tab("/")
+  for _ in 0..3 { tab.click("Less fish in cage B") }
+  for _ in 0..3 { tab.click("Undo") }
+  expect tab.texts(css(".toast")) == ["Undid taking fish from cage B, which has 6 again. ×"]
+}
