@@ -1,5 +1,6 @@
 import icons { Icon }
 import widgets/dialog
+import widgets/shortcuts
 import widgets/toasts
 import ./game
 import ./rules/study { Study }
@@ -17,17 +18,29 @@ claim never uses Storage.set except [game.make]
 
 type Popup = help | new_square
 
+const commands = [shortcuts.Command { id: "undo", label: "Undo", keys: "mod+z" }]
+
 view Page() {
   var popup: Popup? = none
+  var listener = shortcuts.Listener()
 
-  <div class="page dark">
+  // There's no redo, so keys that are held too long mustn't run through the whole history.
+  fn press(event: KeyEvent) {
+    if @listener.press(event, commands) is not none and not event.repeat { game.undo() }
+  }
+
+  <div class="page dark" on.keydown={press(event)}>
     <header>
       <hgroup>
         <h1>"Who Eats the Leftovers"</h1>
         <p>{game.current.square.title()}</p>
       </hgroup>
       <div class="tools">
-        <button disabled={not game.can_undo} on.click={game.undo()}>
+        <button
+          disabled={not game.can_undo}
+          aria-keyshortcuts="Control+Z Meta+Z"
+          on.click={game.undo()}
+        >
           <Icon name={icons.undo_2}/>"Undo"
         </button>
         <button class="ghost" on.click={@popup = :help}>
@@ -43,11 +56,11 @@ view Page() {
       <FieldNotes/>
       <WebPanel on.move_on={@popup = :new_square}/>
     </main>
-  </div>
-  <div class="light">
-    if @popup == :help { <Help on.close={@popup = none}/> }
-    if @popup == :new_square { <SquarePicker on.close={@popup = none}/> }
-    <dialog.ConfirmDialog/>
-    <toasts.ToastList/>
+    <div class="light">
+      if @popup == :help { <Help on.close={@popup = none}/> }
+      if @popup == :new_square { <SquarePicker on.close={@popup = none}/> }
+      <dialog.ConfirmDialog/>
+      <toasts.ToastList/>
+    </div>
   </div>
 }

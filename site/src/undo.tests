@@ -183,3 +183,116 @@ test "of a run of undos, the latest message alone shows" {
   for _ in 0..3 { tab.click("Undo") }
   expect tab.texts(css(".toast")) == ["Undid taking fish from cage B, which has 6 again. ×"]
 }
+
+test "Ctrl+Z or Cmd+Z brings back a cross from under an arrow, and goes on from there" {
+  set_time_limit(120s)
+  (tab, keys, link) = (open_tab("/"), each("ctrl+z", "meta+z"), "the cats take apple")
+  for _ in 0..2 { tab.click(box(link)) }
+  tab.drag(card("cats"), card("apple"))
+  expect tab.name_of(box(link)) == "{link}: drawn" and tab.has_text(css(".hint"), "Drawn")
+  for label in ["crossed out", "drawn", "blank"] {
+    tab.press(keys)
+    expect tab.name_of(box(link)) == "{link}: {label}" and tab.texts(css(".hint")) == [instructions]
+    expect arrows(tab).size == Int(label == "drawn")
+  }
+}
+
+test "the keys work wherever the focus is, or if it has been lost" {
+  set_time_limit(120s)
+  tab = open_tab("/")
+  for _ in 0..6 { tab.click("Less fish in cage B") }  // The last press disables that button.
+  expect tab.bounding_box("Undo").y >= 0.0  // This needs Chromium, whose focus is the real thing.
+  tab.press("ctrl+z")
+  tab.press_in(css(".toast button"), "ctrl+z")
+  tab.click(css("h1"))
+  tab.press("ctrl+z")
+  tab.press_in(box("the cats take fish"), "ctrl+z")
+  expect piles(tab, "b") == ["6", "6", "4", "6"]
+}
+
+test "other keys undo nothing, and nor does Ctrl+Z in the dark" {
+  tab = open_tab("/")
+  draw(tab, "cats", "fish")
+  for keys in ["z", "ctrl+shift+z", "ctrl+alt+z", "ctrl+y"] { tab.press(keys) }
+  tab.click("Let night fall")
+  tab.press("ctrl+z")
+  expect arrows(tab) == ["the cats eat fish"]
+}
+
+test "keys that are held down undo one change" {
+  tab = open_tab("/")
+  for _ in 0..3 { tab.click("Less fish in cage B") }
+  for key in ["ctrl", "z"] { tab.key_down(key) }
+  for _ in 0..2 { tab.key_repeat("z") }
+  expect piles(tab, "b") == ["6", "6", "4", "6"]
+}
+
+test "Ctrl+Z does nothing in a dialog, and a reload keeps an undo but leaves no more" {
+  tab = open_tab("/")
+  draw(tab, "cats", "fish")
+  draw(tab, "ants", "apple")
+  tab.click("New square")
+  tab.press("ctrl+z")
+  tab.click("Cancel")
+  expect arrows(tab) == ["the cats eat fish", "the ants eat apple"]
+  tab.click("Undo")
+  tab.reload()
+  expect arrows(tab) == ["the cats eat fish"] and tab.is_disabled("Undo")
+}
+
+test "no dialog lets Ctrl+Z through, wherever its focus has gone" {
+  set_time_limit(240s)
+  tab = open_study(first_dawn(216))
+  draw(tab, "cats", "fish")
+  draw(tab, "ants", "apple")
+  tab.click("Undo")
+  opener = each("How to play", "New square", "Present my web")
+  tab.click(opener)
+  tab.press("ctrl+z")
+  tab.click(css("dialog h2"))
+  tab.press("ctrl+z")
+  tab.press_in(css(".toast button"), "ctrl+z")
+  tab.click(css(".toast button"))
+  tab.press("ctrl+z")
+  if opener == "Present my web" {
+    // This one stays open after a click outside it.
+    tab.point_at(css("dialog"), -40.0, 40.0)
+    tab.pointer_down()
+    tab.pointer_up()
+    tab.press("ctrl+z")
+  }
+
+  for _ in 0..8 {
+    tab.press("tab")
+    tab.press("ctrl+z")
+  }
+
+  expect tab.count(css("dialog")) == 1
+  tab.press("escape")
+  expect arrows(tab) == ["the cats eat fish"]
+  tab.press("ctrl+z")
+  expect arrows(tab) == []
+}
+
+test "nothing is undone after presenting, or after starting the square over" {
+  tab = open_tab("/")
+  pass_night(tab)
+  draw(tab, "cats", "fish")
+  present(tab)
+  (report, saved) = (tab.texts(css(".web-panel")), tab.stored(:local, "study"))
+  tab.press("ctrl+z")
+  expect tab.is_disabled("Undo") and tab.count(css(".toast")) == 0
+  expect tab.texts(css(".web-panel")) == report and tab.stored(:local, "study") == saved
+
+  tab.click("New square")
+  tab.type(css("dialog [inputmode]"), "216")
+  tab.click("Start")
+  tab.press("ctrl+z")
+  expect tab.is_disabled("Undo") and arrows(tab) == [] and tab.is_visible("Night 1 of 5")
+}
+
+test "How to play tells of Undo and its keys" {
+  tab = open_tab("/")
+  tab.click("How to play")
+  expect tab.has_text(css("dialog"), "Undo, or Ctrl+Z or Cmd+Z, takes back your latest change")
+}

@@ -95,7 +95,9 @@ fn presses_between(earlier: Cage, later: Cage, spot: Spot) -> List<Text> {
     added = later.pile(food) - earlier.pile(food)
     (verb, way) = if added > 0 { ("adding", "to") } else { ("taking", "from") }
     for _ in 0..added.abs() {
-      presses.push("{verb} {food.name} {way} cage {spot.letter}, which has {earlier.pile(food)} again")
+      presses.push(
+        "{verb} {food.name} {way} cage {spot.letter}, which has {earlier.pile(food)} again"
+      )
     }
   }
 

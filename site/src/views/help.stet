@@ -36,6 +36,10 @@ pub view Help(on.close) {
     <p>
       "Draw your web as you go, and present it when you're sure. The exact web earns three stars within three nights, two in four, and one in five."
     </p>
+    <p>
+      <b>"Undo, "</b>
+      "or Ctrl+Z or Cmd+Z, takes back your latest change to the cages or the chart. Each press goes back one more, as far as the latest dawn. There's no redo, and it doesn't give back a star that help has cost."
+    </p>
     <h3>"If you're stuck"</h3>
     <ul class="stuck">
       <li>
