@@ -16,6 +16,9 @@ claim before Study.present(_) { dialog.confirm returned true }
 // Every save goes through the check that the saved study is the one on the screen.
 claim never uses Storage.set except [game.make]
 
+// Any other move goes through game.play, so that the history misses no change.
+claim never uses game.make except [game.play, game.undo, game.start]
+
 type Popup = help | new_square
 
 const commands = [shortcuts.Command { id: "undo", label: "Undo", keys: "mod+z" }]

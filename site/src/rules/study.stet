@@ -44,11 +44,12 @@ pub type Study {
 pub Study is Json
 
 // What no move may do, even one that's added later.
-spec fn follows(before: Study, after: Study) -> Bool {
+pub spec fn follows(before: Study, after: Study) -> Bool {
   after.square == before.square
     // A night that has passed is never changed or given back, and a new one is the one planned.
     and (after.nights == before.nights
       or (before.phase == :dusk and after.nights == before.nights + [before.plan]))
+    and (after.nights == before.nights or after.phase == :dawn)
     and (before.phase == :dusk or after.plan == before.plan)
     // Help that has been taken can't be given back.
     and (after.is_helped or not before.is_helped)
