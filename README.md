@@ -128,6 +128,12 @@ view draws. Each covers the calls that return: that they do is only tested.
   and crossed out. (`study.stet`, `cage.stet`) The page presents a web only after a yes in a dialog,
   though that proof rests on Stet's experimental model of a page. (site/src/app.stet) That it's the
   same web that was asked about is checked as the page runs.
+- **A change and then "Undo" leave the cages and the chart exactly as they were,** and the history
+  too, so changes are undone one at a time, latest first. Each change adds one step, a move that
+  changes neither adds none, and only a dawn or presenting clears them. **"Undo" never gives back
+  help or a night,** or changes the time of day. (`history.stet`) The compiler lets no move but an
+  undo or a new square go around `game.play`. That it tells the history of each, that an undo is
+  saved, and that a new square or another tab's move drops the history, is only tested.
 - **The marking finds no errors just when the drawing has exactly the hidden links,** and only then
   are there stars: three within three nights, two in four, and one in five. **A study that's marked
   as helped never earns three.** (`verdict.stet`) The compiler lets only `game.stet` ask for help.
@@ -150,12 +156,13 @@ view draws. Each covers the calls that return: that they do is only tested.
   log keeps in step with its tally.
 - All that the page shows and does: the figures, the drawing, the chart, the stars, saving, two tabs
   at once, and narrow screens. One study of five nights, with uneven piles, has its figures read back.
+- Undo's button, keys and messages, and that it does nothing in the dark or in a dialog.
 - Two squares with the same counts show the same words, controls and number of shapes, from the
   first dusk until the web is presented. That's tried on one pair of each kind, for one night, with
   a hint and a suggestion.
 
-A night, the number of possible webs and the settled links are also tested against plain models, in
-case a claim shares a mistake with the code.
+A night, the number of possible webs, the settled links and the history are also tested against plain
+models, in case a claim shares a mistake with the code.
 
 ## What's checked as the page runs
 
@@ -170,6 +177,8 @@ moves catches up instead, and says so. The compiler lets no save go around that 
 - Presses on the night's button that are less than half a second apart count as one.
 - Each press on a box in the chart moves its link on, from blank to drawn to crossed out to blank.
   The box that a hint names is outlined.
+- "Undo" is in a bar that stays at the top of the window, and messages come under that bar. Of a run
+  of undos, only the latest message shows. Holding Ctrl+Z down undoes one change.
 - Escape, or a second finger on a card, calls off a drag.
 - When the chart changes by any means but drawing on the web, the line under the web goes back to
   its instructions, and a link that's half drawn is called off.
@@ -183,8 +192,10 @@ In site/src, `rules/` has the game, with no vars or views, and `rules/proofs/` h
 its claims need. `game.stet` and `playback.stet` hold the state, `choreography.stet` works out a
 replay's frames, `art/` draws the square, and `views/` has the controls.
 
-The page uses Stet's look, icons, dialog, toasts and data table. It leaves out tabs, since the
-replay's night and version are two settings of one picture, for which the look's segmented buttons
-do. It leaves out tooltips, since each message has a place beside the thing that it's about. The chart
-is two data tables without the grid's cell cursor, which is for selecting, typing and pasting. Its
-boxes are plain buttons.
+The page uses Stet's look, icons, dialog, toasts, shortcuts and data table. It leaves out tabs,
+since the replay's night and version are two settings of one picture, for which the look's segmented
+buttons do. It leaves out tooltips, since each message has a place beside the thing that it's about.
+The chart is two data tables without the grid's cell cursor, which is for selecting, typing and
+pasting. Its boxes are plain buttons. It leaves out extra/undo, which keeps steps for a redo and
+forgets the oldest past a limit. The history needs neither, and its claims are about steps that
+extra/undo keeps private.
