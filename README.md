@@ -86,8 +86,10 @@ stays paid for. So undoing a suggestion brings back the player's own cages, but 
 
 ## What's proved
 
-The files named here are in site/src/rules. These proofs are about the rules, and not about what a
-view draws. Each covers the calls that return: that they do is only tested.
+These proofs are about the game's rules, whose files are in site/src/rules. Two things are only tested
+for all of them. One is that the page gives the rules the right study and the move that the player
+meant, and then shows and saves their answer. The other is that a rule always answers, and doesn't
+hang or crash.
 
 - **Each scrap is eaten, swept up or left, exactly once.** Those three add up to what was set out.
   Each guest who takes a food gets its helping, or what the earlier ones left, and the rest stays.
@@ -100,8 +102,8 @@ view draws. Each covers the calls that return: that they do is only tested.
   no count in any cage. (`evidence.stet`)
 - **Every square has an effect that runs backward:** with all the other doors open, shutting out
   some visitor leaves less of some food. Also, each food is taken, each visitor has a link, and at
-  most one takes nothing. All but the last hold because the generator checks each web that it makes,
-  and tries again if need be. (`square.stet`)
+  most one takes nothing. All but the last are checked as each web is made, and a web that fails is
+  replaced. (`square.stet`)
 - **The notebook has each cage of each night, with the counts that the night left.** A web "fits" a
   cage just when it would give all four. A cage is called a repeat just when an earlier one had the
   same doors and piles, and then it can show nothing new. Each "Backward!" comes from two cages that
@@ -114,30 +116,28 @@ view draws. Each covers the calls that return: that they do is only tested.
   spared. It names a link just when the chart lacks something that's settled, and otherwise its
   number of open links is exact. Which link comes first is only tested. (`hint.stet`, `census.stet`)
 - **Whatever a suggested night shows, fewer webs are possible after it,** and there's no suggestion
-  just when no more than one web is left. This holds because the cages are checked on every call,
-  and the search panics if they fail. That they never do is only tested. (`suggestion.stet`)
+  just when no more than one web is left. The cages are checked for this on every call, and
+  aren't offered if they fail. That they never fail is only tested. (`suggestion.stet`)
 - **Until the web is presented, only its counts get out.** Two hidden webs that gave the same counts
-  disclose just the same to the page. (`secret.stet`) The compiler lets no other module ask a square
-  for its web, and lets only `game.stet` ask for a disclosure (package.stet). That `game.stet` asks
-  about the saved study, and not some other, is only tested. The web is worked out in the browser
-  from the square's kind and number, so it isn't kept from someone who opens a debugger. A hint is a
-  plain function of a notebook and a chart, and a suggestion of a notebook, so help knows no more.
-- **A study has at most five nights.** None of its methods, even a new one, can change a past night,
-  change the cages except at dusk, give back help, or change anything once the web is presented.
-  Setting a cage, a door, a pile or a link's mark changes that one alone, and no link is both drawn
-  and crossed out. (`study.stet`, `cage.stet`) The page presents a web only after a yes in a dialog,
-  though that proof rests on Stet's experimental model of a page. (site/src/app.stet) That it's the
-  same web that was asked about is checked as the page runs.
-- **A change and then "Undo" leave the cages and the chart exactly as they were,** and the history
-  too, so changes are undone one at a time, latest first. Each change adds one step, a move that
-  changes neither adds none, and only a dawn or presenting clears them. **"Undo" never gives back
-  help or a night,** or changes the time of day. (`history.stet`) The compiler lets no move but an
-  undo or a new square go around `game.play`. That it tells the history of each, that an undo is
-  saved, and that a new square or another tab's move drops the history, is only tested.
+  tell the page just the same. (`secret.stet`) The compiler lets the page reach the web in no other
+  way (package.stet), and help is worked out from the notebook and the chart alone. The web is made in
+  the browser from the square's kind and number, so it isn't kept from someone who opens a debugger.
+- **A study has at most five nights.** No move in it can change a past night, change the cages except
+  at dusk, give back help, or change anything once the web is presented. Setting a cage, a door, a
+  pile or a link's mark changes that one alone, and no link is both drawn and crossed out.
+  (`study.stet`, `cage.stet`)
+- **The web is presented only after a yes in a dialog,** though this proof rests on Stet's
+  experimental model of a page. (site/src/app.stet) That it's still the web that was asked about is
+  checked as the page runs.
+- **A change and then "Undo" leave the cages and the chart exactly as they were.** Changes are undone
+  one at a time, latest first, and none is skipped. A move that changes neither the cages nor the
+  chart doesn't count, and a dawn or presenting leaves nothing to undo. **"Undo" never gives back help
+  or a night,** or changes the time of day. (`history.stet`) That the page records each press or drag
+  as one change, and forgets them all at a reload, a new square or another tab's move, is only tested.
 - **The marking finds no errors just when the drawing has exactly the hidden links,** and only then
   are there stars: three within three nights, two in four, and one in five. **A study that's marked
-  as helped never earns three.** (`verdict.stet`) The compiler lets only `game.stet` ask for help.
-  That it marks the study when it does, and that the report uses that mark, is only tested.
+  as helped never earns three.** (`verdict.stet`) That the page marks it whenever it gives help is
+  only tested.
 - A replay's story has each visitor shut out, scared off or let in as it was that night, with its
   share of each pile. Turning that into frames is only tested. (`story.stet`)
 
