@@ -1,5 +1,6 @@
 import json
 import test_tabs { BrowserTab, css, open_blank_tab, wait }
+import ./rules/cage { Cage }
 import ./rules/chart { Mark }
 import ./rules/square { Place, Square, SquareNumber }
 import ./rules/study { Study }
@@ -104,3 +105,23 @@ pub fn stars_for_exact_web(tab: BrowserTab) -> Int {
   present(tab)
   tab.count(css(".stars .earned"))
 }
+
+// The first square after its first night as set, and then nights with the sweeper shut out of A,
+// the pigeons shut out of B, and the ants let into C.
+pub fn after_nights(nights: Int) -> Study {
+  var study = first_dawn(216)
+  for _ in 1..nights {
+    study.begin_evening()
+    study.set_cage(:a, Cage([:cats, :pigeons, :mice, :ants]))
+    study.set_cage(:b, Cage([:sweeper, :mice, :ants]))
+    study.set_cage(:c, Cage([:mice, :ants]))
+    study.pass_night()
+  }
+
+  study
+}
+
+// Turns the wheel over the top bar, which is always in view.
+pub fn scroll_page(tab: BrowserTab, pixels: F64) { tab.scroll_by(css(".tools"), 0.0, pixels) }
+
+pub const to_the_foot = 9999.0
