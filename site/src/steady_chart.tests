@@ -1,6 +1,10 @@
 // A press on a box in the chart leaves that box under the pointer.
+import random
 import test_tabs { BrowserTab, css, wait }
-import ./helpers { after_nights, box, open_study, present, scroll_page, to_the_foot }
+import ./helpers { after_nights, box, card, open_study, present, scroll_page, to_the_foot }
+import ./rules/cage { Cage, PileSize }
+import ./rules/cast { Visitor }
+import ./rules/study { Spot, Study }
 import ./rules/web { possible_links }
 import ./words
 
@@ -45,5 +49,85 @@ test "each box of a blank chart takes three presses without moving" {
       expect tab.name_of(box(statement)) == "{statement}: {label}"
       expect (tab.bounding_box(box(statement)).y - top).abs() <= 1.0
     }
+  }
+}
+
+const trays: List<[PileSize; 4]> = [[6, 6, 6, 6], [12, 10, 1, 1], [0, 12, 0, 12]]
+
+// Two to five nights, with piles of one and two digits.
+fn any_study(edit rng: random.Rng) -> Study {
+  var study = after_nights(1)
+  for _ in 0..=rng.below(4) {
+    study.begin_evening()
+    for spot in Spot.all {
+      piles = trays[rng.below(trays.size)]
+      open_to = Visitor.all.filter(_ => rng.below(5) > 0)
+      study.set_cage(spot, Cage { open_to, piles })
+    }
+
+    study.pass_night()
+  }
+
+  study
+}
+
+// What else on the page a mark can change.
+type Showing = notebook | sorted_notebook | replay | hint | half_drawn_link
+
+fn show(tab: BrowserTab, showing: Showing) {
+  match showing {
+    :notebook => {}
+    :sorted_notebook => tab.click(css(".notes th button", text: "Yours"))
+    :replay => {
+      tab.click("Act it out")
+      tab.type("Time of night", "100")
+    }
+    :hint => tab.click("Hint")
+    :half_drawn_link => tab.click(card("cats"))
+  }
+}
+
+// The browser can hide a change of size by scrolling, but not at every place on the page.
+fn heights(tab: BrowserTab) -> List<F64> {
+  tab.bounding_boxes(css("main > section")).map(it => it.height.round())
+}
+
+test "no press on the chart moves its box or resizes the page, whatever is showing" {
+  set_time_limit(240s)
+  showing = each(Showing.all)
+  (width, height) = each((320, 640), (360, 740), (800, 1300), (1000, 700), (1440, 600))
+  var rng = random.new(width + Int(showing))
+  var study = any_study(edit rng)
+
+  // From the true web, each press makes notes come and go, and changes which cages fit.
+  links = study.square.hidden_web().web.links
+  for link in links { study.toggle_link(link) }
+  tab = open_study(study)
+  tab.resize(width, height)
+  show(tab, showing)
+  sizes = heights(tab)
+  for link in rng.sample(links, 4) {
+    scroll_page(tab, to_the_foot)
+    scroll_page(tab, -F64(rng.below(3) * 80))
+    target = box(words.statement(link))
+    tab.hover(target)
+    top = tab.bounding_box(target).y
+    for _ in 0..3 {
+      press_in_place(tab)
+      expect (tab.bounding_box(target).y - top).abs() <= 1.0
+      expect heights(tab) == sizes
+    }
+  }
+}
+
+test "a replay keeps its size as a web is filled in, however long its lines get" {
+  set_time_limit(120s)
+  tab = open_study(after_nights(1))
+  tab.resize(each(320, 390, 820), 800)
+  show(tab, :replay)
+  sizes = heights(tab)
+  for link in possible_links.filter(it => it is :takes(_, _) | :scares(_, :ants)) {
+    tab.click(box(words.statement(link)))
+    expect heights(tab) == sizes
   }
 }
