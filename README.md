@@ -176,7 +176,8 @@ moves catches up instead, and says so. The compiler lets no save go around that 
 
 - Presses on the night's button that are less than half a second apart count as one.
 - Each press on a box in the chart moves its link on, from blank to drawn to crossed out to blank.
-  The box that a hint names is outlined.
+  The box stays under the pointer, so the next press is on the same link. The box that a hint names
+  is outlined.
 - "Undo" is in a bar that stays at the top of the window, and messages come under that bar. Of a run
   of undos, only the latest message shows. Holding Ctrl+Z down undoes one change.
 - Escape, or a second finger on a card, calls off a drag.

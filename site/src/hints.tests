@@ -131,8 +131,6 @@ test "a hint comes into view, and the chart holds still when a press on it makes
     and not tab.overflows_horizontally(css("html"))
   before = tab.bounding_box(box("the cats take apple"))
   tab.click(box("the cats take apple"))
-
-  // On a phone the notebook above gets shorter, and the browser makes up for that in whole pixels.
   expect answer(tab) == []
     and (tab.bounding_box(box("the cats take apple")).y - before.y).abs() < 1.0
 }

@@ -6,6 +6,7 @@ import ../rules/cast { Visitor }
 import ../web_layout { Node, link_to, node_at }
 import ../words
 import ./diagram { Card, Links }
+import ./room { Room }
 
 // `pointer` is the id of the finger or mouse that began it. `tip` is none until that has left the
 // card, since until then the press may be a click.
@@ -121,7 +122,7 @@ pub view Board() {
       />
     }
   </div>
-  <p class="hint" role="status">{@hint}</p>
+  <p class="hint" role="status"><Room longest={instructions}>{@hint}</Room></p>
 }
 
 view Thread(from: Visitor, tip: Point) {

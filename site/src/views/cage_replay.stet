@@ -9,6 +9,7 @@ import ../rules/cast { Food }
 import ../rules/notebook { Entry }
 import ../rules/story { Bite }
 import ../words
+import ./room { Room }
 
 pub view CageReplay(entry: Entry) {
   live frame = frame_at(playback.played_web, entry.cage, playback.clock)
@@ -33,7 +34,9 @@ pub view CageReplay(entry: Entry) {
       }
     </ol>
     <p class="tally">
-      "{@tally.eaten} eaten + {@tally.swept} swept + {@tally.left} left = {entry.cage.scraps()}"
+      <Room longest="10 eaten + 10 swept + 4 left = 24">
+        "{@tally.eaten} eaten + {@tally.swept} swept + {@tally.left} left = {entry.cage.scraps()}"
+      </Room>
     </p>
     if @is_wrong { <p class="mismatch">"Not what you counted"</p> }
   </div>

@@ -9,6 +9,7 @@ import ../rules/night { left_over }
 import ../rules/notebook { Entry }
 import ../words
 import ./guest_list { GuestList }
+import ./room { Room }
 
 // What the table can be sorted by. `at` is the row's place among the entries.
 data Line {
@@ -81,15 +82,19 @@ pub view FieldNotes() {
 view Count(entry: Entry, food: Food) {
   predicted = left_over(game.current.sketch, entry.cage, food)
 
-  <span class="count" data-food={food.name}>
+  <div class="count" data-food={food.name}>
     <span>
       <Morsel food={food}/>
       <b>"{entry.left(food)}"</b>
       <span>" of {entry.cage.pile(food)}"</span>
     </span>
-    // Before anything is drawn, nearly every count would have this note.
-    if predicted != entry.left(food) and not game.current.sketch.links.is_empty() {
-      <small>"yours: {predicted}"</small>
-    }
-  </span>
+    <div class="note">
+      <Room longest="yours: {entry.cage.pile(food)}">
+        // Before anything is drawn, nearly every count would have this note.
+        if predicted != entry.left(food) and not game.current.sketch.links.is_empty() {
+          <small>"yours: {predicted}"</small>
+        }
+      </Room>
+    </div>
+  </div>
 }
