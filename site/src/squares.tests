@@ -178,3 +178,24 @@ test "the help explains the chart, hints, suggestions and their price" {
   expect tab.texts(css(".stuck b")) == ["The chart", "Hint", "Suggest cages", "Help has a price."]
   expect tab.has_text(css(".stuck"), "two stars at most")
 }
+
+test "two presses of Enter keep the study, and keys alone can still start another" {
+  tab = open_tab("/")
+  pass_night(tab)
+  draw(tab, "mice", "cheese")
+  for gap in [150ms, 700ms] {
+    tab.press_in("New square", "enter")
+    wait(gap)
+    tab.press("enter")
+    tab.reload()
+    expect tab.texts(css("hgroup p, .sky h2")) == ["Village green no. 216", "Dawn after night 1"]
+    expect arrows(tab) == ["the mice eat cheese"]
+  }
+
+  tab.press_in("New square", "enter")
+  for key in ["tab", "5", "tab", "tab"] { tab.press(key) }
+  expect tab.is_focused("Start")
+  tab.press("enter")
+  expect tab.texts(css("hgroup p, .sky h2")) == ["Village green no. 5", "Night 1 of 5"]
+  expect arrows(tab) == []
+}
