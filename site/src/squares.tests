@@ -1,3 +1,4 @@
+import json
 import test_tabs { BrowserTab, css, open_tab, wait }
 import ./helpers { arrows, card, draw, open_study, pass_night, present }
 import ./rules/cage { Cage }
@@ -198,4 +199,34 @@ test "two presses of Enter keep the study, and keys alone can still start anothe
   tab.press("enter")
   expect tab.texts(css("hgroup p, .sky h2")) == ["Village green no. 5", "Night 1 of 5"]
   expect arrows(tab) == []
+}
+
+test "a key throws a study away only on Start or in the number, and with the warning in view" {
+  set_time_limit(120s)
+  (width, height) = each((1280, 800), (683, 325), (320, 480))
+  key = each("enter", "shift+enter", "space")
+  tab = open_tab("/")
+  tab.resize(width, height)
+  for tabs in 0..4 {
+    // The warning may be there from the start, or come with a dawn while the dialog is open.
+    for is_late in [false, true] {
+      tab.store(:local, "study", json.encode(Study(Square { place: :village, number: 216 })))
+      tab.reload()
+      tab.click("Let night fall")
+      if not is_late { wait(3s) }
+      tab.press_in("New square", "enter")
+      for _ in 0..tabs { tab.press("tab") }
+      wait(3s)
+      (frame, alert) = (tab.bounding_box(css("dialog")), tab.bounding_box(css(".alert")))
+      expect frame.y <= alert.y and alert.y + alert.height <= frame.y + frame.height
+      if not is_late {
+        expect not alert.overlaps(tab.bounding_box(css("dialog :focus")))
+      }
+
+      is_chosen =
+        tab.is_focused("Start") or (tab.is_focused(css("dialog [inputmode]")) and key != "space")
+      tab.press(key)
+      expect tab.is_visible("Village green no. 216") != is_chosen
+    }
+  }
 }
