@@ -184,7 +184,8 @@ moves catches up instead, and says so. The compiler lets no save go around that 
 - When the chart changes by any means but drawing on the web, the line under the web goes back to
   its instructions, and a link that's half drawn is called off.
 - "New square" warns if the study has a night, a link, a cross or a changed cage, or has taken help,
-  and hasn't been presented.
+  and hasn't been presented. The warning stays in view, even in a short window. While it shows, Enter
+  starts a square only from "Start" or the number, so a second press on "New square" does nothing.
 - A move in another tab calls off a night that's falling, and a link that's half drawn.
 
 ## The code

@@ -17,6 +17,7 @@ fn fresh_number() -> SquareNumber {
 pub view SquarePicker(on.close) {
   var place = game.current.square.place
   var number: SquareNumber? = fresh_number()
+  live has_warning = game.current.is_under_way()
 
   fn start() {
     chosen = @number else return
@@ -25,10 +26,16 @@ pub view SquarePicker(on.close) {
     on.close()
   }
 
-  <dialog.Dialog aria-labelledby="picker-title" on.close={on.close()}>
+  // The focus starts on a kind of square, where Enter would send the form. So a second press of the
+  // key that opened the dialog would throw the study away.
+  fn hold_enter(event: KeyEvent) {
+    if event.key == "Enter" and @has_warning { event.prevent_default() }
+  }
+
+  <dialog.Dialog aria-labelledby="picker-title" aria-describedby={if @has_warning { some("picker-warning") } else { none }} on.close={on.close()}>
     <h2 id="picker-title">"Study a new square"</h2>
     <form on.submit={start()}>
-      <div class="places" role="radiogroup" aria-label="Kind of square">
+      <div class="places" role="radiogroup" aria-label="Kind of square" on.keydown={hold_enter(event)}>
         for choice in Place.all {
           <label>
             <input
@@ -49,8 +56,8 @@ pub view SquarePicker(on.close) {
           "From 1 to {max_number}. A friend who picks the same kind and number gets the same web."
         </small>
       </label>
-      if game.current.is_under_way() {
-        <p class="alert warning">
+      if @has_warning {
+        <p id="picker-warning" class="alert warning">
           "This throws away your unfinished study of {game.current.square.title()}."
         </p>
       }
