@@ -1,0 +1,60 @@
+#!/usr/bin/env python3
+"""Reads pictures of the built site with forced colors, which a page test can't turn on."""
+import sys
+
+sys.dont_write_bytecode = True
+import chromium
+
+EVERYONE = ["sweeper", "cats", "pigeons", "mice", "ants"]
+DOORS = [EVERYONE, ["sweeper", "pigeons", "mice", "ants"], ["mice"]]
+NIGHT = {"cages": [{"open_to": it, "piles": [6, 6, 6, 6]} for it in DOORS]}
+DIETS = "sweeper fish,sweeper apple,cats fish,pigeons bread,pigeons cheese,mice cheese,ants bread,ants apple"
+TRUE_WEB = [{"takes": it.split()} for it in DIETS.split(",")] + [{"scares": ["cats", "mice"]}, {"scares": ["mice", "ants"]}]
+HINT = ".ask button"
+
+
+def study(phase, nights=1, links=(), **rest):
+    square = {"place": "village", "number": 216}
+    return {"square": square, "phase": phase, "plan": NIGHT, "nights": [NIGHT] * nights, "sketch": {"links": links}, **rest}
+
+
+def amount(picture):
+    return sum(map(sum, picture))
+
+
+def check_stars(tab):
+    reports = [
+        study("presented"),
+        study("presented", 5, TRUE_WEB),
+        study("presented", 1, TRUE_WEB, is_helped=True),
+        study("presented", 1, TRUE_WEB),
+    ]
+    for earned, report in enumerate(reports):
+        tab.open_study(report)
+        stars = tab.ink(".web-panel .stars span")
+        are_solid = [star[len(star) // 2][len(star[0]) // 2] for star in stars]
+        if are_solid != [at < earned for at in range(3)]:
+            yield f"{sum(are_solid)} stars are solid where {earned} were earned"
+        if not all(map(amount, stars)):
+            yield "a star doesn't show"
+
+
+def check_hint(tab):
+    tab.open_study(study("dawn"))
+    tab.click(HINT)
+    [named] = tab.ink(".box[aria-label^='the mice take cheese:']")
+    alike = [it for it in tab.ink(".box") if amount(it) > amount(named) / 1.5]
+    if len(alike) != 1:
+        yield f"{len(alike) - 1} boxes look like the one that the hint names"
+
+
+faults = []
+with chromium.open_tab() as tab:
+    tab.call("Emulation.setDeviceMetricsOverride", width=1440, height=1400, deviceScaleFactor=1, mobile=False)
+    for scheme in ["light", "dark"]:
+        media = {"forced-colors": "active", "prefers-color-scheme": scheme, "prefers-reduced-motion": "reduce"}
+        tab.call("Emulation.setEmulatedMedia", features=[{"name": name, "value": it} for name, it in media.items()])
+        for check in [check_stars, check_hint]:
+            faults += [f"In a {scheme} theme, {fault}." for fault in check(tab)]
+
+sys.exit("\n".join(faults) or 0)
