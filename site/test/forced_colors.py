@@ -48,13 +48,42 @@ def check_hint(tab):
         yield f"{len(alike) - 1} boxes look like the one that the hint names"
 
 
+# Each state that a control shows: its name, the study, the control, and the presses that lead to it.
+# The control has to look different after the last press.
+BOX = ".box[aria-label^='the mice take bread:']"
+TRUE_BOX = ".box[aria-label^='the mice take cheese:']"
+STATES = [
+    ("a shut door", study("dusk"), ".doors button", [".doors button"]),
+    ("a drawn box", study("dawn"), BOX, [BOX]),
+    ("a crossed box", study("dawn"), BOX, [BOX, BOX]),
+    ("a named blank box", study("dawn"), TRUE_BOX, [HINT]),
+    ("a named drawn box", study("dawn"), BOX, [BOX, HINT]),
+    ("a named crossed box", study("dawn"), TRUE_BOX, [TRUE_BOX, TRUE_BOX, HINT]),
+    ("a chosen card", study("dawn"), "[data-node=cats]", ["[data-node=cats]"]),
+    ("a card that can be linked", study("dawn"), "[data-node=fish]", ["[data-node=cats]"]),
+    ("the replay's night", study("presented", 2), "[aria-label='Replay night 2']", ["[aria-label='Replay night 2']"]),
+    ("the replay's version", study("presented"), "[aria-label='Whose version']", ["[aria-label='Whose version'] :last-child"]),
+]
+
+
+def check_states(tab):
+    for name, start, control, presses in STATES:
+        tab.open_study(start)
+        for press in presses:
+            before = tab.ink(control)[0]
+            tab.click(press)
+        after = tab.ink(control)[0]
+        if sum(old != new for rows in zip(before, after) for old, new in zip(*rows)) < 15:
+            yield f"nothing marks {name}"
+
+
 faults = []
 with chromium.open_tab() as tab:
     tab.call("Emulation.setDeviceMetricsOverride", width=1440, height=1400, deviceScaleFactor=1, mobile=False)
     for scheme in ["light", "dark"]:
         media = {"forced-colors": "active", "prefers-color-scheme": scheme, "prefers-reduced-motion": "reduce"}
         tab.call("Emulation.setEmulatedMedia", features=[{"name": name, "value": it} for name, it in media.items()])
-        for check in [check_stars, check_hint]:
+        for check in [check_stars, check_hint, check_states]:
             faults += [f"In a {scheme} theme, {fault}." for fault in check(tab)]
 
 sys.exit("\n".join(faults) or 0)
