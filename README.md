@@ -180,6 +180,8 @@ moves catches up instead, and says so. The compiler lets no save go around that 
   is outlined.
 - "Undo" is in a bar that stays at the top of the window, and messages come under that bar. Of a run
   of undos, only the latest message shows. Holding Ctrl+Z down undoes one change.
+- Earned stars are solid, and the others are hollow. They, the hint's outline and the other states of
+  the controls show with forced colors too.
 - Escape, or a second finger on a card, calls off a drag.
 - When the chart changes by any means but drawing on the web, the line under the web goes back to
   its instructions, and a link that's half drawn is called off.

@@ -25,3 +25,9 @@ text { fill: var(--muted-foreground); font: italic 14px var(--font-heading); }
 .face small { color: var(--muted-foreground); font-size: 2.9cqw; }
 .node:hover:enabled .face, [aria-pressed="true"] .face { background: #ffedb8; }
 .target .face { box-shadow: 0 0 0 3px #ffd978; }
+
+/* Forced colors drop shadows. */
+@media (forced-colors: active) {
+  .target .face { border-style: dashed; }
+  [aria-pressed="true"] .face { color: var(--ink); }
+}

@@ -34,3 +34,8 @@ h3 { margin: 0; color: var(--muted-foreground); font: italic 0.9rem var(--font-h
 .drawn { border-color: var(--visitor); background: var(--visitor); color: #fff; }
 .crossed { background: #efe3c6; color: var(--ink); }
 .named { border-color: var(--ink); box-shadow: inset 0 0 0 4px #ffd978; }
+
+/* Forced colors drop shadows. */
+@media (forced-colors: active) {
+  .named { border-width: 5px; }
+}

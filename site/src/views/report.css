@@ -2,7 +2,7 @@ header { display: flex; align-items: center; justify-content: space-between; gap
 h2:focus { outline: none; }
 p { margin: 0; }
 
-.stars { flex: none; color: #e3d6b8; font-size: 1.5rem; line-height: 1; }
+.stars { flex: none; color: #a8987a; font-size: 1.5rem; line-height: 1; }
 .earned { display: inline-block; color: #e8a30c; animation: pop 0.5s 0.2s backwards; }
 .earned:nth-child(2) { animation-delay: 0.5s; }
 .earned:nth-child(3) { animation-delay: 0.8s; }

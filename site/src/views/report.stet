@@ -22,7 +22,9 @@ pub view Report(presented: Study, hidden: Web) {
   <header>
     <h2 id="web-title" tabindex="-1" autofocus>{headline(@marks.errors())}</h2>
     <span class="stars" role="img" aria-label="{@earned} of {max_stars} stars">
-      for star in 1..=max_stars { <span class.earned={star <= @earned}>"★"</span> }
+      for star in 1..=max_stars {
+        if star <= @earned { <span class="earned">"★"</span> } else { <span>"☆"</span> }
+      }
     </span>
   </header>
   <p class="summary">
