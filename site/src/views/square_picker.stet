@@ -32,10 +32,19 @@ pub view SquarePicker(on.close) {
     if event.key == "Enter" and @has_warning { event.prevent_default() }
   }
 
-  <dialog.Dialog aria-labelledby="picker-title" aria-describedby={if @has_warning { some("picker-warning") } else { none }} on.close={on.close()}>
+  <dialog.Dialog
+    aria-labelledby="picker-title"
+    aria-describedby={if @has_warning { some("picker-warning") } else { none }}
+    on.close={on.close()}
+  >
     <h2 id="picker-title">"Study a new square"</h2>
     <form on.submit={start()}>
-      <div class="places" role="radiogroup" aria-label="Kind of square" on.keydown={hold_enter(event)}>
+      <div
+        class="places"
+        role="radiogroup"
+        aria-label="Kind of square"
+        on.keydown={hold_enter(event)}
+      >
         for choice in Place.all {
           <label>
             <input
