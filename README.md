@@ -182,6 +182,9 @@ moves catches up instead, and says so. The compiler lets no save go around that 
   of undos, only the latest message shows. Holding Ctrl+Z down undoes one change.
 - Earned stars are solid, and the others are hollow. They, the hint's outline and the other states of
   the controls show with forced colors too.
+- A control that gets the focus by Tab or Shift+Tab comes into view, clear of the top bar and the strip.
+- "Act it out" and "Watch the replay" scroll to the replay's heading, which says whose version it is.
+  The strip says so too, wherever the square is scrolled to.
 - Escape, or a second finger on a card, calls off a drag.
 - When the chart changes by any means but drawing on the web, the line under the web goes back to
   its instructions, and a link that's half drawn is called off.

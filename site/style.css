@@ -10,6 +10,7 @@
   --paper: #fbf4e2;
   --ink: #3a2d2a;
   --bar-height: 3.6rem;
+  --strip-room: 6rem;
   background: var(--night);
 }
 
@@ -26,13 +27,17 @@ h1, h2 { font-family: var(--font-heading); letter-spacing: 0; }
 h1 { color: #ffedb8; font-size: 1.8rem; white-space: nowrap; }
 
 main { display: grid; grid-template-columns: minmax(0, 1fr) 26rem; gap: 1.25rem; align-items: start; grid-template-rows: auto 1fr; }
-main * { scroll-margin-top: calc(var(--bar-height) + 0.5rem); }
+
+/* Whatever is scrolled into view clears the top bar, and a cage's controls clear the strip too. */
+main * { scroll-margin-block: calc(var(--bar-height) + 0.5rem) 0.5rem; }
+.cages * { scroll-margin-bottom: var(--strip-room); }
 
 /* The web stays in view beside both the square and the notebook. */
 .web-panel { position: sticky; top: var(--bar-height); grid-area: 1 / 2 / span 2; }
 
-/* With its chart it can be taller than the window, and then it sticks once its foot is in view. */
-@media (height < 73rem) {
+/* With its chart it can be taller than the window, and then it sticks once its foot is in view.
+   Where the square is above it and not beside it, that would slide it up over the cages. */
+@media (height < 73rem) and (width >= 78rem) {
   .web-panel:has(.chart) { top: auto; bottom: 1rem; align-self: end; }
 }
 
@@ -138,6 +143,7 @@ dialog { width: 34rem; background: var(--paper); color: var(--ink); }
   .tools button { padding-inline: 2vw; }
   h1 { font-size: 1.55rem; }
   .strip { justify-content: center; }
+  :root { --strip-room: 10rem; }
 }
 
 @media (prefers-reduced-motion: reduce) {

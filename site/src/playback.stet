@@ -30,10 +30,10 @@ pub fn show(night: Int, version: Version) {
   @clock = if @is_playing { 0.0 } else { dawn }
 }
 
-// Also brings the square into view, since it may have been scrolled away.
+// Also brings the top of the square into view, where the heading says whose version it is.
 pub fn watch(night: Int, version: Version) {
   show(night, version)
-  Window.scroll_into_view("square")
+  Window.scroll_to("square")
 }
 
 pub fn close() { (@showing, @is_playing) = (none, false) }

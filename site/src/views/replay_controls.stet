@@ -35,6 +35,7 @@ pub view ReplayControls(replay: Replay) {
       }
     </div>
     if game.revealed is none {
+      <p>{replay.version.label}</p>
       <button on.click={playback.close()}>"Back to the cages"</button>
     } else {
       <div class="segmented" role="group" aria-label="Whose version">

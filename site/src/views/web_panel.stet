@@ -1,4 +1,5 @@
 // The sheet of paper that has the player's web on it.
+import browser
 import widgets/dialog
 import ../game
 import ../playback
@@ -35,8 +36,23 @@ action ask_to_present() {
   if is_sure and game.current == asked_about { game.present() }
 }
 
+// The browser scrolls to the focus just once, by as much as it's out of view. While the sheet is
+// stuck to the window, that doesn't move it. So this scrolls on until there's no further to go.
+fn reveal_focus() {
+  control = document.active_element else return
+  loop {
+    before = window.scroll_y
+    control.scroll_into_view(block: :nearest)
+    if (window.scroll_y - before).abs() < 1.0 { return }
+  }
+}
+
 pub view WebPanel(on.move_on) {
-  <section class="sheet web-panel light" aria-labelledby="web-title">
+  <section
+    class="sheet web-panel light"
+    aria-labelledby="web-title"
+    on.keyup={if event.key == "Tab" { reveal_focus() }}
+  >
     if game.revealed is some(hidden) {
       <Report presented={game.current} hidden={hidden}/>
       <footer>
