@@ -296,3 +296,19 @@ test "How to play tells of Undo and its keys" {
   tab.click("How to play")
   expect tab.has_text(css("dialog"), "Undo, or Ctrl+Z or Cmd+Z, takes back your latest change")
 }
+
+test "closing an undo's message brings up no other" {
+  tab = open_tab("/")
+  for _ in 0..2 { tab.click("Less bread in cage B") }
+  for _ in 0..2 { tab.click("Undo") }
+  tab.click("Dismiss")
+  for _ in 0..12 {
+    expect tab.texts(css(".toast")) == []
+    wait(1s)
+  }
+
+  expect piles(tab, "b") == ["6", "6", "6", "6"]
+  tab.click("Less bread in cage B")
+  tab.click("Undo")
+  expect tab.texts(css(".toast")) == ["Undid taking bread from cage B, which has 6 again. ×"]
+}
