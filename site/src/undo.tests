@@ -312,3 +312,43 @@ test "closing an undo's message brings up no other" {
   tab.click("Undo")
   expect tab.texts(css(".toast")) == ["Undid taking bread from cage B, which has 6 again. ×"]
 }
+
+type Step = take_bread | undo | close_message | short_wait | long_wait | other_tab | start_over
+
+test "the only message is about the latest undo, and is true while it shows" (steps: List<Step>) {
+  set_time_limit(120s)
+  (tab, other) = (open_tab("/"), open_tab("/"))
+  for _ in 0..3 { tab.click("Less bread in cage B") }
+  var may_show = false
+  for step in steps {
+    match step {
+      :take_bread | :other_tab => if piles(tab, "b")[0] != "0" {
+        (if step == :other_tab { other } else { tab }).click("Less bread in cage B")
+        may_show = false
+      }
+      :undo => if tab.is_enabled("Undo") {
+        tab.click("Undo")
+        expect tab.count(css(".toast")) == 1
+        may_show = true
+      }
+      :close_message => if tab.is_visible("Dismiss") {
+        tab.click("Dismiss")
+        may_show = false
+      }
+      :short_wait => wait(2s)
+      :long_wait => {
+        wait(6s)
+        may_show = false
+      }
+      :start_over => {
+        tab.click("New square")
+        tab.click("Start")
+        may_show = false
+      }
+    }
+
+    said = tab.texts(css(".toast"))
+    true_message = "Undid taking bread from cage B, which has {piles(tab, "b")[0]} again. ×"
+    expect said == [] or (may_show and said == [true_message])
+  }
+}
