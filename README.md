@@ -178,8 +178,9 @@ moves catches up instead, and says so. The compiler lets no save go around that 
 - Each press on a box in the chart moves its link on, from blank to drawn to crossed out to blank.
   The box stays under the pointer, so the next press is on the same link. The box that a hint names
   is outlined.
-- "Undo" is in a bar that stays at the top of the window, and messages come under that bar. Of a run
-  of undos, only the latest message shows. Holding Ctrl+Z down undoes one change.
+- "Undo" is in a bar that stays at the top of the window, and messages come under that bar. Only the
+  latest undo has a message, which goes at the next move in any tab. Holding Ctrl+Z down undoes
+  one change.
 - Earned stars are solid, and the others are hollow. They, the hint's outline and the other states of
   the controls show with forced colors too.
 - A control that gets the focus by Tab or Shift+Tab comes into view, clear of the top bar and the strip.

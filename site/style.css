@@ -90,9 +90,9 @@ button.lamp:hover { background: #ffe7a6; }
 .sheet, dialog { --secondary: #efe3c6; --accent: #e6d7b2; }
 dialog { width: 34rem; background: var(--paper); color: var(--ink); }
 
-/* Messages come under the bar, clear of the night's button. Of a run of undos, only the latest shows. */
+/* Messages come under the bar, clear of the night's button. */
 .toasts { --toasts-inset: var(--bar-height) 1rem auto auto; }
-.toast[data-kind="success"] ~ .toast[data-kind="success"] { display: none; }
+.toast button:empty { display: none; }
 
 .from-sweeper { --visitor: #25805f; }
 .from-cats { --visitor: #d9772b; }

@@ -62,10 +62,11 @@ task forget_answer {
   @answered = none
 }
 
-// A night that's falling is called off, and the history is dropped, since both were meant for the
-// old study.
+// A night that's falling is called off, and the history and an undo's message are dropped, since
+// they were all meant for the old study.
 fn note_replacement() {
   pass_night.stop()
+  tell_of_undo.stop()
   @history = History()
   @replacements += 1
 }
@@ -73,6 +74,7 @@ fn note_replacement() {
 // A tab that was frozen has missed what other tabs saved, and its move was meant for the study that
 // it shows. So the move is only made if that's still the saved one.
 fn make(move: pure fn(edit Study)) -> ignorable Bool {
+  tell_of_undo.stop()
   shown = copy @current
   is_made = @saved.change(it => {
     if it != shown { return false }
@@ -128,7 +130,15 @@ pub fn undo() {
   changed = copy @current
   var restored = copy changed
   @history.undo(edit restored)
-  if make(it => it = copy restored) { toasts.show(words.undone(changed, restored), kind: :success) }
+  if make(it => it = copy restored) { tell_of_undo(words.undone(changed, restored)) }
+}
+
+// The message goes at the next move, which could make it false. Only a toast with a button can be
+// taken down like that, so this one has an empty button, which style.css hides.
+action tell_of_undo(message: Text) {
+  restart if running
+
+  _ = await toasts.show_with_button(message, "", kind: :success, duration: 5s)
 }
 
 pub fn present() { play(it => it.present()) }
