@@ -315,12 +315,12 @@ test "closing an undo's message brings up no other" {
 
 type Step = take_bread | undo | close_message | short_wait | long_wait | other_tab | start_over
 
-test "the only message is about the latest undo, and is true while it shows" (steps: List<Step>) {
+test "the only message is about the latest undo, and is true while it shows" {
   set_time_limit(120s)
   (tab, other) = (open_tab("/"), open_tab("/"))
   for _ in 0..3 { tab.click("Less bread in cage B") }
   var may_show = false
-  for step in steps {
+  for step in [Step.undo, each(Step.all), each(Step.all), :undo] {
     match step {
       :take_bread | :other_tab => if piles(tab, "b")[0] != "0" {
         (if step == :other_tab { other } else { tab }).click("Less bread in cage B")
