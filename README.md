@@ -15,7 +15,7 @@ square that's started over is a fresh study, with all its stars.
 
     stet run --watch    # serves the page at http://127.0.0.1:8080
     stet test           # needs Node 22.15 or later, and Chromium
-    stet test --scripts # also times the help in Chromium, and needs Python 3
+    stet test --scripts # also times the help and tries forced colors, and needs Python 3
     stet prove
     stet release        # writes the site to site/dist
 
@@ -157,6 +157,9 @@ hang or crash.
 - All that the page shows and does: the figures, the drawing, the chart, the stars, saving, two tabs
   at once, and narrow screens. One study of five nights, with uneven piles, has its figures read back.
 - Undo's button, keys and messages, and that it does nothing in the dark or in a dialog.
+- That a press leaves its box in place, that the focus and a replay's version come into view, and
+  which keys can throw a study away. Those are tried in Chromium, in windows from 320 px wide.
+- The stars, the hint's box and the controls' states, in pictures with forced colors emulated. (site/test)
 - Two squares with the same counts show the same words, controls and number of shapes, from the
   first dusk until the web is presented. That's tried on one pair of each kind, for one night, with
   a hint and a suggestion.
@@ -174,10 +177,18 @@ moves catches up instead, and says so. The compiler lets no save go around that 
 
 ## The controls
 
+These must always hold:
+
+- A press on a box in the chart leaves that box under the pointer, so the next press is on the same link.
+- An unfinished study is only thrown away when the player chooses that, with the warning in front of her.
+- What's on the screen is true: the stars that look earned are those that she earned, and an undo's
+  message is about the latest undo.
+
+The other rules are:
+
 - Presses on the night's button that are less than half a second apart count as one.
 - Each press on a box in the chart moves its link on, from blank to drawn to crossed out to blank.
-  The box stays under the pointer, so the next press is on the same link. The box that a hint names
-  is outlined.
+  The box that a hint names is outlined.
 - "Undo" is in a bar that stays at the top of the window, and messages come under that bar. Only the
   latest undo has a message, which goes at the next move in any tab. Holding Ctrl+Z down undoes
   one change.
@@ -194,11 +205,19 @@ moves catches up instead, and says so. The compiler lets no save go around that 
   starts a square only from "Start" or the number, so a second press on "New square" does nothing.
 - A move in another tab calls off a night that's falling, and a link that's half drawn.
 
+## Known limits
+
+- Starting the square over in another tab, when the study is already just as it started, doesn't
+  clear this tab's "Undo".
+- "Let night fall" can appear where another button was, and a slow second press there spends the night.
+- On a screen under 344 px wide, the page can spill over the side.
+
 ## The code
 
 In site/src, `rules/` has the game, with no vars or views, and `rules/proofs/` has the lemmas that
 its claims need. `game.stet` and `playback.stet` hold the state, `choreography.stet` works out a
-replay's frames, `art/` draws the square, and `views/` has the controls.
+replay's frames, `art/` draws the square, and `views/` has the controls. So that the chart holds
+still, nothing may change its size with a mark, and words that follow the marks go in a `Room`.
 
 The page uses Stet's look, icons, dialog, toasts, shortcuts and data table. It leaves out tabs,
 since the replay's night and version are two settings of one picture, for which the look's segmented
