@@ -8,8 +8,9 @@ h2 small { color: var(--muted-foreground); font-size: 0.9rem; font-style: italic
 /* The table would pad a cell more while it has a note, and that would move the chart. */
 .notes :global(td) { padding-block: 0.25rem; }
 
-/* A mark can reorder sorted rows, and the browser would scroll the page to follow one. */
-.notes :global(table) { overflow-anchor: none; }
+/* A mark can reorder sorted rows, and the browser would scroll the page to follow one. Ruling out
+   the table alone would miss what's positioned inside it. */
+.notes :global(*) { overflow-anchor: none; }
 
 .count { display: inline-grid; justify-items: end; color: var(--muted-foreground); line-height: 1.15; }
 .count > span { display: flex; align-items: center; gap: 0.3rem; }
