@@ -71,7 +71,9 @@ test "of two cages that are just alike, a hint shows the earlier" {
   expect summary(find_hint(entries, drawing([:takes(:mice, :cheese)]))).2 == ["1B", "1C"]
 }
 
-// The ticket's rule, link by link.
+// A slow model of which link a hint names. Wrong marks come first, then blank links that are there,
+// and then those that aren't. Ties go to a link that one cage settles, and then by the chart's
+// order.
 fn name_slowly(entries: [Entry], chart: Chart) -> Fact? {
   var ranked = List<(Int, Bool, Int, Fact)>()
   for at, link in possible_links {
@@ -90,7 +92,7 @@ fn name_slowly(entries: [Entry], chart: Chart) -> Fact? {
 
 type Nights = List<Night> where 1 <= it.size <= 2
 
-test "a hint is true, follows the ticket's order, and has no cage to spare" (
+test "a hint is true, names the most urgent link, and has no cage to spare" (
   square: Square,
   nights: Nights,
   marks: [Mark; 30],

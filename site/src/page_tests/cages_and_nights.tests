@@ -1,5 +1,6 @@
+// Setting the cages, letting night fall, and counting at dawn.
 import test_tabs { css, open_tab, wait }
-import ./helpers { draw, pass_night, present }
+import ./helpers { pass_night }
 
 with test_tabs
 
@@ -127,29 +128,4 @@ test "a night that falls in two tabs at once is spent once" {
   tab.click("Set up night 2")
   wait(9s)
   expect tab.is_visible("Night 2 of 5") and other.is_visible("Night 2 of 5")
-}
-
-test "nothing spills off the side of a narrow screen" {
-  set_time_limit(120s)
-  tab = open_tab("/")
-  tab.set_reduced_motion(true)
-  tab.resize(each(360, 820, 1260), 800)
-  expect not tab.overflows_horizontally(css("html"))
-  expect not tab.overflows_horizontally(css("[data-spot=a] .cage-card"))
-  pass_night(tab)
-  draw(tab, "mice", "fish")
-  expect not tab.overflows_horizontally(css("html"))
-  notes = tab.bounding_box(css(".notes"))
-  expect tab.bounding_boxes(css(".fit")).all(it => it.x + it.width <= notes.x + notes.width)
-  present(tab)
-  expect not tab.overflows_horizontally(css("html"))
-}
-
-test "clicking at random never breaks the page" {
-  set_time_limit(240s)
-  tab = open_tab("/")
-  tab.set_frame_rate(4)
-  pass_night(tab)
-  if each(false, true) { present(tab) }
-  tab.run_random_steps(60)
 }

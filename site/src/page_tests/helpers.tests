@@ -1,10 +1,11 @@
+// The steps and targets that the page tests share.
 import json
 import test_tabs { BrowserTab, css, open_blank_tab, wait }
-import ./rules/cage { Cage }
-import ./rules/chart { Mark }
-import ./rules/square { Place, Square, SquareNumber }
-import ./rules/study { Study }
-import ./words
+import ../rules/cage { Cage }
+import ../rules/chart { Mark }
+import ../rules/square { Place, Square, SquareNumber }
+import ../rules/study { Study }
+import ../words
 
 pub const instructions = "Drag from a visitor to a food that it takes, or to a visitor that it scares. Or click one and then the other."
 
@@ -125,3 +126,9 @@ pub fn after_nights(nights: Int) -> Study {
 pub fn scroll_page(tab: BrowserTab, pixels: F64) { tab.scroll_by(css(".tools"), 0.0, pixels) }
 
 pub const to_the_foot = 9999.0
+
+pub fn start_village(tab: BrowserTab, number: Int) {
+  tab.click("New square")
+  tab.type(css("dialog [inputmode]"), "{number}")
+  tab.click("Start")
+}

@@ -1,14 +1,14 @@
-// Reads back the page's figures through a whole study, in which no two cages are set alike.
+// Reads back the page's numbers through a whole study, in which no two cages are set alike.
 import test_tabs { css }
 import ./helpers { open_study }
-import ./rules/cage { Cage, PileSize }
-import ./rules/cast { Food, Visitor }
-import ./rules/census { count_fitting_webs }
-import ./rules/night { fates, left_over }
-import ./rules/notebook { write_up }
-import ./rules/square { Square }
-import ./rules/study { Night, Spot, Study }
-import ./rules/web { Web }
+import ../rules/cage { Cage, PileSize }
+import ../rules/cast { Food, Visitor }
+import ../rules/census { count_fitting_webs }
+import ../rules/night { fates, left_over }
+import ../rules/notebook { write_up }
+import ../rules/square { Square }
+import ../rules/study { Night, Spot, Study }
+import ../rules/web { Web }
 
 with test_tabs
 

@@ -1,7 +1,8 @@
+// What "Suggest cages" sets and says, and what it costs.
 import test_tabs { BrowserTab, css, open_tab, wait }
 import ./helpers { first_dawn, open_doors, open_study, pass_night, stars_for_exact_web }
-import ./rules/study { Spot }
-import ./rules/suggestion { suggest }
+import ../rules/study { Spot }
+import ../rules/suggestion { suggest }
 
 with test_tabs
 

@@ -1,8 +1,9 @@
+// Drawing on the web by clicks, drags and keys, and the line under it.
 import test_tabs { BoundingBox, css, open_blank_tab, open_tab }
 import ./helpers { arrows, box, card, draw, instructions, open_study }
-import ./rules/square { Square }
-import ./rules/study { Study }
-import ./rules/web { possible_links }
+import ../rules/square { Square }
+import ../rules/study { Study }
+import ../rules/web { possible_links }
 
 with test_tabs
 

@@ -1,3 +1,4 @@
+// Replays of a night, as it happened or as the player's web tells it.
 import test_tabs { BrowserTab, css, open_tab, wait }
 import ./helpers { draw, open_doors, pass_night, present }
 

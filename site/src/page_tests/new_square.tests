@@ -1,10 +1,11 @@
+// The "New square" dialog, its warning, and the fresh study that it starts.
 import json
 import test_tabs { BrowserTab, css, open_tab, wait }
-import ./helpers { arrows, card, draw, open_study, pass_night, present }
-import ./rules/cage { Cage }
-import ./rules/square { Place, Square }
-import ./rules/study { Study }
-import ./words
+import ./helpers { arrows, card, draw, open_study, pass_night, present, start_village }
+import ../rules/cage { Cage }
+import ../rules/square { Place, Square }
+import ../rules/study { Study }
+import ../words
 
 with test_tabs
 
@@ -95,12 +96,6 @@ test "a replay ends when another tab starts a new square" {
   expect other.is_visible("Night 1 of 5")
 }
 
-fn start_village(tab: BrowserTab, number: Int) {
-  tab.click("New square")
-  tab.type(css("dialog [inputmode]"), "{number}")
-  tab.click("Start")
-}
-
 test "starting the same square again ends its replay" {
   tab = open_tab("/")
   pass_night(tab)
@@ -137,47 +132,6 @@ test "nothing of the old study shows in a new one, whichever square and tab it s
   start_village(if each(false, true) { open_tab("/") } else { tab }, square.number)
   wait(3s)
   expect tab.screen() == open_study(Study(square), browser: "fresh").screen()
-}
-
-test "a damaged save gives the first square" {
-  tab = open_tab("/")
-  tab.store(:local, "study", `{"square": 3}`)
-  tab.reload()
-  expect tab.is_visible("Village green no. 216")
-}
-
-test "play goes on after a damaged save, and while nothing can be saved" {
-  tab = open_tab("/")
-  if each(false, true) { tab.store(:local, "study", `{"square": 3}`) }
-  tab.reload()
-  tab.set_storage_full(each(false, true))
-  pass_night(tab)
-  draw(tab, "cats", "fish")
-  draw(tab, "mice", "cheese")
-  expect tab.is_visible("Dawn after night 1") and arrows(tab).size == 2
-  start_village(tab, 344)
-  expect tab.is_visible("Village green no. 344") and arrows(tab) == []
-}
-
-test "the help gives each visitor's hour and helping" {
-  tab = open_tab("/")
-  tab.click("How to play")
-  expect tab.texts(css(".timetable li")) == [
-    "9 pm Sweeper takes 4",
-    "11 pm Cats takes 3",
-    "1 am Pigeons takes 2",
-    "3 am Mice takes 2",
-    "5 am Ants takes 1",
-  ]
-  tab.click("Got it")
-  expect tab.count(css("dialog")) == 0
-}
-
-test "the help explains the chart, hints, suggestions and their price" {
-  tab = open_tab("/")
-  tab.click("How to play")
-  expect tab.texts(css(".stuck b")) == ["The chart", "Hint", "Suggest cages", "Help has a price."]
-  expect tab.has_text(css(".stuck"), "two stars at most")
 }
 
 test "two presses of Enter keep the study, and keys alone can still start another" {

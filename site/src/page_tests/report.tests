@@ -1,10 +1,11 @@
+// Presenting a web, and the report with its corrections and stars.
 import test_tabs { css, open_tab, wait }
 import ./helpers {
   arrows, card, draw, draw_nearly_all, open_doors, open_study, pass_night, present,
   run_three_nights,
 }
-import ./rules/square { Square }
-import ./rules/study { Study }
+import ../rules/square { Square }
+import ../rules/study { Study }
 
 with test_tabs
 

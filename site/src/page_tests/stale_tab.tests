@@ -2,7 +2,7 @@
 import json
 import test_tabs { BrowserTab, css }
 import ./helpers { box, draw, first_dawn, open_study, pass_night, present, stars_for_exact_web }
-import ./rules/study { Study }
+import ../rules/study { Study }
 
 with test_tabs
 

@@ -1,9 +1,10 @@
+// What "Hint" says, what it costs, and when its answer goes.
 import test_tabs { BrowserTab, css, open_tab, wait }
 import ./helpers {
   arrows, box, draw, first_dawn, open_study, pass_night, present, set_mark, stars_for_exact_web,
 }
-import ./rules/web { Link, possible_links }
-import ./words
+import ../rules/web { Link, possible_links }
+import ../words
 
 with test_tabs
 

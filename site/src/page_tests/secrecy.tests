@@ -2,11 +2,11 @@
 // checks that the two pages can't be told apart.
 import test_tabs { BrowserTab, css, wait }
 import ./helpers { draw, first_dawn, open_doors, open_study }
-import ./rules/cage { Cage }
-import ./rules/notebook { write_up }
-import ./rules/square { Place, Square, max_number }
-import ./rules/study { Night, Spot, Study }
-import ./rules/verdict { judge }
+import ../rules/cage { Cage }
+import ../rules/notebook { write_up }
+import ../rules/square { Place, Square, max_number }
+import ../rules/study { Night, Spot, Study }
+import ../rules/verdict { judge }
 
 with test_tabs
 

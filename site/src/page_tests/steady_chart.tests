@@ -2,11 +2,11 @@
 import random
 import test_tabs { BrowserTab, css, wait }
 import ./helpers { after_nights, box, card, open_study, present, scroll_page, to_the_foot }
-import ./rules/cage { Cage, PileSize }
-import ./rules/cast { Visitor }
-import ./rules/study { Spot, Study }
-import ./rules/web { possible_links }
-import ./words
+import ../rules/cage { Cage, PileSize }
+import ../rules/cast { Visitor }
+import ../rules/study { Spot, Study }
+import ../rules/web { possible_links }
+import ../words
 
 with test_tabs
 

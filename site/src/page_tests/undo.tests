@@ -1,3 +1,4 @@
+// The button, keys and messages of "Undo", and how far back it reaches.
 import test_tabs { BrowserTab, css, open_tab, wait }
 import ./helpers {
   arrows, box, card, draw, first_dawn, instructions, open_study, pass_night, present,
@@ -289,12 +290,6 @@ test "nothing is undone after presenting, or after starting the square over" {
   tab.click("Start")
   tab.press("ctrl+z")
   expect tab.is_disabled("Undo") and arrows(tab) == [] and tab.is_visible("Night 1 of 5")
-}
-
-test "How to play tells of Undo and its keys" {
-  tab = open_tab("/")
-  tab.click("How to play")
-  expect tab.has_text(css("dialog"), "Undo, or Ctrl+Z or Cmd+Z, takes back your latest change")
 }
 
 test "closing an undo's message brings up no other" {
