@@ -1,9 +1,8 @@
 // Drawing on the web by clicks, drags and keys, and the line under it.
 import test_tabs { BoundingBox, css, open_blank_tab, open_tab }
+import ../rules/web { Web, possible_links }
 import ./helpers { arrows, box, card, draw, instructions, open_study }
-import ../rules/square { Square }
-import ../rules/study { Study }
-import ../rules/web { possible_links }
+import ./studies { study_after }
 
 with test_tabs
 
@@ -149,9 +148,7 @@ test "wherever a press is called off and let go, the board is as it was" {
 }
 
 test "no arrow comes near a label, even with the wide halo of a missed one" {
-  var study = Study(Square { place: :village, number: 216 })
-  for link in possible_links { study.toggle_link(link) }
-  tab = open_study(study)
+  tab = open_study(study_after([], phase: :dusk, sketch: Web { links: possible_links }))
   tab.resize(each(360, 1366), 900)
   (labels, lines) = (tab.bounding_boxes(css(".links text")), tab.bounding_boxes(css(".arrow")))
   expect labels.size == 2 and lines.size == 30

@@ -42,9 +42,7 @@ test "a full tray takes more of one food only once it has less of another" {
   expect tab.texts(css("[data-spot=b] small")) == ["23 of 24 scraps set out"]
 }
 
-// In the first square the sweeper takes fish and apple, the cats fish, the pigeons bread and
-// cheese, the mice cheese, and the ants bread and apple. The cats scare the mice, who scare the
-// ants.
+// These counts were worked out by hand from `true_web`, in studies.tests.
 test "dawn shows what is left in each cage" {
   tab = open_tab("/")
   pass_night(tab)

@@ -1,8 +1,8 @@
 // The chart of links, and its crosses.
 import test_tabs { BrowserTab, css, open_blank_tab, open_tab }
-import ./helpers { arrows, box, draw, draw_nearly_all, pass_night, present, set_mark }
 import ../rules/web { possible_links }
 import ../words
+import ./helpers { arrows, box, draw, draw_nearly_all, pass_night, present, set_mark }
 
 with test_tabs
 

@@ -1,8 +1,8 @@
 // The notebook, its backward effects, and the count of possible webs.
 import test_tabs { css, open_tab }
-import ./helpers { draw, open_study, pass_night, run_three_nights }
 import ../rules/square { Square }
 import ../rules/study { Study }
+import ./helpers { draw, open_study, pass_night, run_three_nights }
 
 with test_tabs
 

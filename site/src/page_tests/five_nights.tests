@@ -1,14 +1,15 @@
 // Reads back the page's numbers through a whole study, in which no two cages are set alike.
 import test_tabs { css }
-import ./helpers { open_study }
 import ../rules/cage { Cage, PileSize }
 import ../rules/cast { Food, Visitor }
 import ../rules/census { count_fitting_webs }
 import ../rules/night { fates, left_over }
 import ../rules/notebook { write_up }
 import ../rules/square { Square }
-import ../rules/study { Night, Spot, Study }
+import ../rules/study { Night, Spot }
 import ../rules/web { Web }
+import ./helpers { open_study }
+import ./studies { set_out, study_after }
 
 with test_tabs
 
@@ -55,22 +56,6 @@ const nights: List<Night> = [
   },
 ]
 
-fn set_out(edit study: Study, night: Night) {
-  study.begin_evening()
-  for spot in Spot.all { study.set_cage(spot, night.cage(spot)) }
-}
-
-fn dawn_after(passed: Int, sketch: Web) -> Study {
-  var study = Study(town)
-  for link in sketch.links { study.toggle_link(link) }
-  for night in nights[..passed] {
-    set_out(edit study, night)
-    study.pass_night()
-  }
-
-  study
-}
-
 fn cages_of(passed: Int) -> List<Cage> { nights[..passed].flat_map(night => night.cages.list()) }
 
 // The cats take no apple here, which only some of the cages show.
@@ -79,7 +64,7 @@ const nearly_right: Web = hidden.without(:takes(:cats, :apple))
 test "each dawn shows that night's cages, and what is left in them" {
   set_time_limit(120s)
   passed = each(1..=5)
-  tab = open_study(dawn_after(passed, Web {}))
+  tab = open_study(study_after(nights[..passed], square: town))
   for spot in Spot.all {
     cage = nights[passed - 1].cage(spot)
     place = "[data-spot={spot.name}]"
@@ -93,7 +78,7 @@ test "each dawn shows that night's cages, and what is left in them" {
 
 test "the notebook has every count so far, beside what the player's web would have left" {
   set_time_limit(120s)
-  tab = open_study(dawn_after(5, nearly_right))
+  tab = open_study(study_after(nights, square: town, sketch: nearly_right))
   cages = cages_of(5)
   for food in Food.all {
     expect tab.texts(css(".count[data-food={food.name}] > span"))
@@ -106,7 +91,7 @@ test "the notebook has every count so far, beside what the player's web would ha
 
 test "the notebook sorts by each food's own counts" {
   set_time_limit(120s)
-  tab = open_study(dawn_after(5, Web {}))
+  tab = open_study(study_after(nights, square: town))
   for food in Food.all {
     tab.click(css(".notes th button", text: food.label))
     counts = cages_of(5).map(cage => left_over(hidden, cage, food))
@@ -120,7 +105,7 @@ test "the page says that one web is left just when the whole notebook allows onl
   possible = count_fitting_webs(write_up(hidden, nights[..passed]))
   expect possible == [7856, 256, 8, 2, 1][passed - 1]
 
-  tab = open_study(dawn_after(passed, hidden))
+  tab = open_study(study_after(nights[..passed], square: town, sketch: hidden))
   expect tab.texts(css(".progress dd"))[0] == possible.with_commas()
   expect tab.count(css(".progress div:first-child .success")) == Int(possible == 1)
   expect not tab.has_text(css(".strip p"), "allows only one web")
@@ -129,14 +114,14 @@ test "the page says that one web is left just when the whole notebook allows onl
 }
 
 test "a web that only a later night rules out gets a warning" {
-  tab = open_study(dawn_after(5, hidden.plus(:scares(:cats, :mice))))
+  tab = open_study(study_after(nights, square: town, sketch: hidden.plus(:scares(:cats, :mice))))
   expect tab.texts(css(".progress dd"))[1] == "14 of 15"
   tab.click("Present my web")
   expect tab.has_text(css("dialog"), "It doesn't fit every cage")
 }
 
 test "a cage is a repeat of any earlier night's, but not if its scraps are shared differently" {
-  var study = dawn_after(3, Web {})
+  var study = study_after(nights[..3], square: town)
   shuffled = set([:cats], [4, 5, 1, 8])
   set_out(edit study, Night { cages: [nights[1].cage(:a), shuffled, nights[0].cage(:b)] })
   expect open_study(study).texts(css(".cage-card small")) == [
@@ -148,9 +133,7 @@ test "a cage is a repeat of any earlier night's, but not if its scraps are share
 
 test "each night's replay ends with every scrap eaten, swept or left as it really was" {
   set_time_limit(120s)
-  var study = dawn_after(5, Web {})
-  study.present()
-  tab = open_study(study)
+  tab = open_study(study_after(nights, phase: :presented, square: town))
   for at, night in nights {
     tab.click("Replay night {at + 1}")
     tab.type("Time of night", "100")
@@ -164,13 +147,12 @@ test "each night's replay ends with every scrap eaten, swept or left as it reall
 
 test "one link too few or too many earns no star" {
   set_time_limit(120s)
-  var study = dawn_after(1, each(nearly_right, hidden.plus(:scares(:cats, :mice))))
-  study.present()
+  sketch = each(nearly_right, hidden.plus(:scares(:cats, :mice)))
+  study = study_after(nights[..1], phase: :presented, square: town, sketch: sketch)
   expect open_study(study).attribute(css(".web-panel .stars"), "aria-label") == "0 of 3 stars"
 }
 
 test "the exact web on the last night earns one star" {
-  var study = dawn_after(5, hidden)
-  study.present()
+  study = study_after(nights, phase: :presented, square: town, sketch: hidden)
   expect open_study(study).attribute(css(".web-panel .stars"), "aria-label") == "1 of 3 stars"
 }

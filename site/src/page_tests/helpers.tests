@@ -1,11 +1,10 @@
 // The steps and targets that the page tests share.
 import json
 import test_tabs { BrowserTab, css, open_blank_tab, wait }
-import ../rules/cage { Cage }
 import ../rules/chart { Mark }
-import ../rules/square { Place, Square, SquareNumber }
 import ../rules/study { Study }
 import ../words
+import ./studies { true_web }
 
 pub const instructions = "Drag from a visitor to a food that it takes, or to a visitor that it scares. Or click one and then the other."
 
@@ -90,36 +89,12 @@ pub fn present(tab: BrowserTab) {
   tab.click("Present it")
 }
 
-// A study after its first night as set.
-pub fn first_dawn(number: SquareNumber, place: Place = :village) -> Study {
-  var study = Study(Square { place, number })
-  study.pass_night()
-  study
-}
-
 // Presents the exact web of the first square, whatever has been drawn so far.
 pub fn stars_for_exact_web(tab: BrowserTab) -> Int {
-  for link in Square { place: :village, number: 216 }.hidden_web().web.links {
-    set_mark(tab, words.statement(link), :drawn)
-  }
+  for link in true_web.links { set_mark(tab, words.statement(link), :drawn) }
 
   present(tab)
   tab.count(css(".stars .earned"))
-}
-
-// The first square after its first night as set, and then nights with the sweeper shut out of A,
-// the pigeons shut out of B, and the ants let into C.
-pub fn after_nights(nights: Int) -> Study {
-  var study = first_dawn(216)
-  for _ in 1..nights {
-    study.begin_evening()
-    study.set_cage(:a, Cage([:cats, :pigeons, :mice, :ants]))
-    study.set_cage(:b, Cage([:sweeper, :mice, :ants]))
-    study.set_cage(:c, Cage([:mice, :ants]))
-    study.pass_night()
-  }
-
-  study
 }
 
 // Turns the wheel over the top bar, which is always in view.

@@ -1,10 +1,11 @@
 // What "Hint" says, what it costs, and when its answer goes.
 import test_tabs { BrowserTab, css, open_tab, wait }
-import ./helpers {
-  arrows, box, draw, first_dawn, open_study, pass_night, present, set_mark, stars_for_exact_web,
-}
-import ../rules/web { Link, possible_links }
+import ../rules/web { Link, Web, possible_links }
 import ../words
+import ./helpers {
+  arrows, box, draw, open_study, pass_night, present, set_mark, stars_for_exact_web,
+}
+import ./studies { first_dawn, first_night, study_after }
 
 with test_tabs
 
@@ -19,7 +20,7 @@ fn ask(tab: BrowserTab) -> Text {
 }
 
 test "a hint names a link and shows its cages, and leaves the marking to the player" {
-  tab = open_study(first_dawn(216))
+  tab = open_study(first_dawn)
   for _ in 0..2 {
     expect ask(tab) == "Cage 1C alone shows that the mice take cheese."
   }
@@ -39,7 +40,7 @@ test "a hint names a link and shows its cages, and leaves the marking to the pla
 }
 
 test "hints put wrong marks right first" {
-  tab = open_study(first_dawn(216))
+  tab = open_study(first_dawn)
   draw(tab, "cats", "apple")
   draw(tab, "mice", "bread")
   set_mark(tab, "the cats scare the mice", :crossed)
@@ -60,7 +61,7 @@ test "with nothing to name, a hint says how many links are open, and is free" {
     :takes(:cats, :bread), :takes(:ants, :bread), :takes(:ants, :fish), :scares(:cats, :pigeons),
     :scares(:cats, :mice), :scares(:pigeons, :ants), :scares(:mice, :ants),
   ]
-  tab = open_study(first_dawn(216))
+  tab = open_study(first_dawn)
   for link in possible_links.filter(it => not open.has(it)) {
     set_mark(tab, words.statement(link), if drawn.has(link) { :drawn } else { :crossed })
   }
@@ -88,7 +89,7 @@ test "hints are there from the first dawn until presenting, except while night f
 
 test "a hint stays until the chart or the notebook changes, in any tab, and doesn't come back" {
   set_time_limit(120s)
-  tab = open_study(first_dawn(216))
+  tab = open_study(first_dawn)
   said = ask(tab)
   mover = if each(false, true) { open_tab("/") } else { tab }
   mover.click("Set up night 2")
@@ -105,7 +106,7 @@ test "a hint stays until the chart or the notebook changes, in any tab, and does
 
 test "the price is given beforehand, and neither a reload nor another tab undoes it" {
   set_time_limit(120s)
-  (tab, other) = (open_study(first_dawn(216)), open_tab("/"))
+  (tab, other) = (open_study(first_dawn), open_tab("/"))
   expect tab.is_visible(price) and not tab.is_visible(paid)
   tab.click("Hint")
   tab.reload()
@@ -121,9 +122,7 @@ test "the price is given beforehand, and neither a reload nor another tab undoes
 
 test "a hint comes into view, and the chart holds still when a press on it makes the hint go" {
   set_time_limit(120s)
-  var study = first_dawn(216)
-  study.toggle_link(:takes(:cats, :apple))
-  tab = open_study(study)
+  tab = open_study(study_after([first_night], sketch: Web { links: [:takes(:cats, :apple)] }))
   tab.resize(each(360, 1000, 1366), 800)
   tab.click("Hint")
   last = tab.bounding_box(css(".answer li:last-child"))
@@ -138,7 +137,7 @@ test "a hint comes into view, and the chart holds still when a press on it makes
 
 test "a hint is given, and costs its star, even while nothing can be saved" {
   set_time_limit(120s)
-  tab = open_study(first_dawn(216))
+  tab = open_study(first_dawn)
   tab.set_storage_full(true)
   expect ask(tab) == "Cage 1C alone shows that the mice take cheese."
   expect stars_for_exact_web(tab) == 2

@@ -1,6 +1,8 @@
 // What the player needs to see isn't hidden behind the strip or the top bar.
 import test_tabs { BrowserTab, css, open_tab }
-import ./helpers { after_nights, box, open_study, pass_night, scroll_page, to_the_foot }
+import ../rules/study { Study }
+import ./helpers { box, open_study, pass_night, scroll_page, to_the_foot }
+import ./studies { first_dusk, first_night, later_night, study_after }
 
 with test_tabs
 
@@ -40,12 +42,17 @@ test "\"Act it out\" starts with its heading and its way back in view" {
     and is_in_view(tab, ".strip > button:last-child", height)
 }
 
-type Stage = first_dusk | last_dusk | acting | presented
+const four_nights = [first_night, later_night, later_night, later_night]
 
-fn open_at(stage: Stage, width: Int, height: Int) -> BrowserTab {
-  var study = after_nights(4)
-  if stage == :presented { study.present() } else { study.begin_evening() }
-  tab = if stage == :first_dusk { open_tab("/") } else { open_study(study) }
+table Stage | study: Study {
+  start     | first_dusk
+  last_dusk | study_after(four_nights, phase: :dusk)
+  acting    | study_after(four_nights, phase: :dusk)
+  presented | study_after(four_nights, phase: :presented)
+}
+
+fn open_window(stage: Stage, width: Int, height: Int) -> BrowserTab {
+  tab = open_study(stage.study)
   tab.set_reduced_motion(true)
   tab.reload()
   tab.resize(width, height)
@@ -58,9 +65,9 @@ const windows = [(1280, 560), (1024, 600), (683, 325), (390, 664), (320, 480)]
 test "each control that Tab or Shift+Tab reaches comes into view" {
   set_time_limit(240s)
   (stage, (width, height)) = (each(Stage.all), each(windows))
-  tab = open_at(stage, width, height)
+  tab = open_window(stage, width, height)
   last = match stage {
-    :first_dusk => box("the mice scare the ants")
+    :start => box("the mice scare the ants")
     :last_dusk | :acting => "Hint"
     :presented => "Try another square"
   }
@@ -84,7 +91,7 @@ test "each control that Tab or Shift+Tab reaches comes into view" {
 test "however a replay is started, words in view say whose version it is" {
   set_time_limit(120s)
   (stage, (width, height)) = (each(Stage.acting, Stage.presented), each(windows))
-  tab = open_at(stage, width, height)
+  tab = open_window(stage, width, height)
   scroll_page(tab, to_the_foot)
   tab.click(if stage == :acting { "Act it out" } else { "Watch the replay" })
   expect is_in_view(tab, ".sky h2", height)
@@ -103,7 +110,7 @@ test "however a replay is started, words in view say whose version it is" {
 
 test "the web's sheet never lies over the square" {
   set_time_limit(120s)
-  tab = open_at(each(Stage.last_dusk, Stage.presented), 1280, 700)
+  tab = open_window(each(Stage.last_dusk, Stage.presented), 1280, 700)
   for width in [880, 900, 1024, 1240, 1260] {
     tab.resize(width, 700)
     for pixels in [-to_the_foot, 400.0, to_the_foot] {

@@ -1,11 +1,12 @@
 // The "New square" dialog, its warning, and the fresh study that it starts.
 import json
-import test_tabs { BrowserTab, css, open_tab, wait }
-import ./helpers { arrows, card, draw, open_study, pass_night, present, start_village }
+import test_tabs { css, open_tab, wait }
 import ../rules/cage { Cage }
 import ../rules/square { Place, Square }
 import ../rules/study { Study }
 import ../words
+import ./helpers { arrows, card, draw, open_study, pass_night, present, start_village }
+import ./studies { first_dawn, first_dusk, first_night, second_dusk, study_after, village }
 
 with test_tabs
 
@@ -32,10 +33,7 @@ test "a new square starts afresh, with a web of its own" {
 test "the browser makes the same web for a square as the other tests do" {
   set_time_limit(120s)
   square = Square { place: each(Place.all), number: each(1, 999) }
-  var study = Study(square)
-  study.pass_night()
-  study.present()
-  tab = open_study(study)
+  tab = open_study(study_after([first_night], phase: :presented, square: square))
   expect arrows(tab, ".missed") == square.hidden_web().web.links.map(words.clause)
 }
 
@@ -63,7 +61,7 @@ test "the picker warns before it throws away a drawing from before the first nig
 
 test "the picker warns just when the player has made something, and hasn't presented it" {
   set_time_limit(120s)
-  var study = Study(Square { place: :village, number: 216 })
+  var study = first_dusk
   (sets_cage, draws, passes_night) = (each(false, true), each(false, true), each(false, true))
   presents = passes_night and each(false, true)
   if sets_cage { study.set_cage(:b, Cage([:ants])) }
@@ -105,30 +103,24 @@ test "starting the same square again ends its replay" {
   expect tab.texts(css(".sky h2")) == ["Night 1 of 5"] and tab.count(css(".cage")) == 3
 }
 
-type Activity = drawing | dark | acting_at_dawn | acting_at_dusk | watching_the_truth
-
-fn busy_with(activity: Activity) -> BrowserTab {
-  var study = Study(Square { place: :village, number: 216 })
-  if activity != :drawing { study.pass_night() }
-  if activity is :dark | :acting_at_dusk { study.begin_evening() }
-  tab = open_study(study)
-  tab.set_frame_rate(4)
-  draw(tab, "mice", "cheese")
-  tab.click(card("cats"))
-  match activity {
-    :drawing => {}
-    :dark => tab.click("Let night fall")
-    :acting_at_dawn | :acting_at_dusk => tab.click("Act it out")
-    :watching_the_truth => present(tab)
-  }
-
-  tab
+table Activity       | study: Study | buttons: List<Text> {
+  drawing            | first_dusk   | []
+  dark               | second_dusk  | ["Let night fall"]
+  acting_at_dawn     | first_dawn   | ["Act it out"]
+  acting_at_dusk     | second_dusk  | ["Act it out"]
+  watching_the_truth | first_dawn   | ["Present my web", "Present it"]
 }
 
 test "nothing of the old study shows in a new one, whichever square and tab it starts in" {
   set_time_limit(240s)
-  tab = busy_with(each(Activity.all))
-  square = Square { place: :village, number: each(216, 344) }
+  activity = each(Activity.all)
+  tab = open_study(activity.study)
+  tab.set_frame_rate(4)
+  draw(tab, "mice", "cheese")
+  tab.click(card("cats"))
+  for button in activity.buttons { tab.click(button) }
+
+  square = village(each(216, 344))
   start_village(if each(false, true) { open_tab("/") } else { tab }, square.number)
   wait(3s)
   expect tab.screen() == open_study(Study(square), browser: "fresh").screen()
@@ -164,7 +156,7 @@ test "a key throws a study away only on Start or in the number, and with the war
   for tabs in 0..4 {
     // The warning may be there from the start, or come with a dawn while the dialog is open.
     for is_late in [false, true] {
-      tab.store(:local, "study", json.encode(Study(Square { place: :village, number: 216 })))
+      tab.store(:local, "study", json.encode(first_dusk))
       tab.reload()
       tab.click("Let night fall")
       if not is_late { wait(3s) }

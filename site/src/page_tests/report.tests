@@ -4,8 +4,7 @@ import ./helpers {
   arrows, card, draw, draw_nearly_all, open_doors, open_study, pass_night, present,
   run_three_nights,
 }
-import ../rules/square { Square }
-import ../rules/study { Study }
+import ./studies { first_night, study_after, true_web }
 
 with test_tabs
 
@@ -100,14 +99,8 @@ test "a fourth night costs a star" {
 test "with help, the exact web earns two stars up to the fourth night, and the report says why" {
   set_time_limit(120s)
   (nights, is_helped) = (each(1, 3, 4, 5), each(false, true))
-  var study = Study(Square { place: :village, number: 216 })
-  for _ in 0..nights {
-    study.begin_evening()
-    study.pass_night()
-  }
-
+  var study = study_after(List.filled(nights, first_night), sketch: true_web)
   if is_helped { study.take_hint() }
-  for link in study.square.hidden_web().web.links { study.toggle_link(link) }
   study.present()
   tab = open_study(study)
   expected = if is_helped { [2, 2, 2, 2, 1] } else { [3, 3, 3, 2, 1] }

@@ -1,12 +1,13 @@
 // Plays the same study in two squares whose webs differ, though their counts so far don't, and
 // checks that the two pages can't be told apart.
 import test_tabs { BrowserTab, css, wait }
-import ./helpers { draw, first_dawn, open_doors, open_study }
 import ../rules/cage { Cage }
 import ../rules/notebook { write_up }
 import ../rules/square { Place, Square, max_number }
-import ../rules/study { Night, Spot, Study }
+import ../rules/study { Night, Study }
 import ../rules/verdict { judge }
+import ./helpers { draw, open_doors, open_study }
+import ./studies { first_night, set_out, study_after, village }
 
 with test_tabs
 
@@ -26,7 +27,7 @@ fn find_twins(place: Place, night: Night) -> (Square, Square) {
 
 fn start(square: Square, night: Night, browser: Str) -> BrowserTab {
   var study = Study(square)
-  for spot in Spot.all { study.set_cage(spot, night.cage(spot)) }
+  set_out(edit study, night)
   tab = open_study(study, browser: browser)
   tab.set_frame_rate(4)
   tab
@@ -93,7 +94,8 @@ test "until the web is presented, the page shows nothing of it but the counts" {
 
 test "two squares with the same counts get the same hints and the same suggestion" {
   set_time_limit(120s)
-  (one, other) = (first_dawn(559), first_dawn(975))
+  one = study_after([first_night], square: village(559))
+  other = study_after([first_night], square: village(975))
   expect judge(one.square.hidden_web().web, other.square.hidden_web().web).errors() > 0
   (tab, twin) = (open_study(one, browser: "one"), open_study(other, browser: "other"))
 

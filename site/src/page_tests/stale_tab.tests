@@ -1,8 +1,9 @@
 // A tab that's frozen in the background misses what other tabs save, and so shows an old study.
 import json
 import test_tabs { BrowserTab, css }
-import ./helpers { box, draw, first_dawn, open_study, pass_night, present, stars_for_exact_web }
 import ../rules/study { Study }
+import ./helpers { box, draw, open_study, pass_night, present, stars_for_exact_web }
+import ./studies { first_dawn, first_night, second_dusk, study_after, village }
 
 with test_tabs
 
@@ -11,8 +12,8 @@ fn save_unheard(tab: BrowserTab, newer: Study) {
 }
 
 test "a yes to presenting one study doesn't end another" {
-  tab = open_study(first_dawn(216))
-  save_unheard(tab, first_dawn(344))
+  tab = open_study(first_dawn)
+  save_unheard(tab, study_after([first_night], square: village(344)))
   tab.click("Present my web")
   tab.click("Present it")
   expect tab.texts(css("hgroup p, #web-title")) == ["Village green no. 344", "Your food web"]
@@ -48,18 +49,13 @@ fn make(tab: BrowserTab, move: Move) {
   }
 }
 
-fn ready_for(move: Move, number: Int) -> Study {
-  var study = first_dawn(number)
-  if move != :evening { study.begin_evening() }
-  study
-}
-
 test "no move changes a study that the player hasn't seen, and she's shown it instead" {
   set_time_limit(120s)
   move = each(Move.all)
-  var newer = ready_for(move, each(216, 344))
+  shown = if move == :evening { first_dawn } else { second_dusk }
+  var newer = study_after(shown.nights, phase: shown.phase, square: village(each(216, 344)))
   newer.toggle_link(:takes(:cats, :fish))
-  tab = open_study(ready_for(move, 216))
+  tab = open_study(shown)
   save_unheard(tab, newer)
   make(tab, move)
   expect tab.stored(:local, "study") == json.encode(newer)
@@ -71,10 +67,10 @@ test "no move changes a study that the player hasn't seen, and she's shown it in
 
 test "a tab that missed another's move doesn't undo over it, and is left with nothing to undo" {
   set_time_limit(120s)
-  tab = open_study(first_dawn(216))
+  tab = open_study(first_dawn)
   draw(tab, "cats", "fish")
   draw(tab, "ants", "apple")
-  var newer = first_dawn(216)
+  var newer = first_dawn
   newer.toggle_link(:takes(:mice, :cheese))
   save_unheard(tab, newer)
   if each(true, false) { tab.click("Undo") } else { draw(tab, "cats", "mice") }
@@ -83,8 +79,8 @@ test "a tab that missed another's move doesn't undo over it, and is left with no
 }
 
 test "a tab that missed another's hint doesn't save over it" {
-  tab = open_study(first_dawn(216))
-  var helped = first_dawn(216)
+  tab = open_study(first_dawn)
+  var helped = first_dawn
   helped.take_hint()
   save_unheard(tab, helped)
   draw(tab, "cats", "fish")
@@ -92,9 +88,9 @@ test "a tab that missed another's hint doesn't save over it" {
 }
 
 test "a hint doesn't carry over to a fresh study that has the same notebook" {
-  tab = open_study(first_dawn(216))
+  tab = open_study(first_dawn)
   tab.click("Hint")
   expect tab.count(css(".answer p")) == 1
-  tab.store(:local, "study", json.encode(first_dawn(216)))
+  tab.store(:local, "study", json.encode(first_dawn))
   expect tab.count(css(".answer p")) == 0
 }

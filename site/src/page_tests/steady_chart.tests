@@ -1,12 +1,13 @@
 // A press on a box in the chart leaves that box under the pointer.
 import random
 import test_tabs { BrowserTab, css, wait }
-import ./helpers { after_nights, box, card, open_study, present, scroll_page, to_the_foot }
 import ../rules/cage { Cage, PileSize }
 import ../rules/cast { Visitor }
-import ../rules/study { Spot, Study }
+import ../rules/study { Night }
 import ../rules/web { possible_links }
 import ../words
+import ./helpers { box, card, open_study, present, scroll_page, to_the_foot }
+import ./studies { first_dawn, first_night, later_night, study_after, true_web }
 
 with test_tabs
 
@@ -17,9 +18,7 @@ fn press_in_place(tab: BrowserTab) {
 
 test "crossing out links at the foot of the page leaves a perfect web perfect" {
   set_time_limit(120s)
-  var study = after_nights(2)
-  for link in study.square.hidden_web().web.links { study.toggle_link(link) }
-  tab = open_study(study)
+  tab = open_study(study_after([first_night, later_night], sketch: true_web))
   tab.resize(1440, 790)
   scroll_page(tab, to_the_foot)
   tab.hover(box("the mice take bread"))
@@ -37,7 +36,7 @@ test "crossing out links at the foot of the page leaves a perfect web perfect" {
 test "each box of a blank chart takes three presses without moving" {
   set_time_limit(240s)
   (width, height) = each((1280, 720), (1440, 790), (1920, 1080), (390, 800))
-  tab = open_study(after_nights(2))
+  tab = open_study(study_after([first_night, later_night]))
   tab.resize(width, height)
   chart = tab.bounding_box(css(".chart"))
   scroll_page(tab, each(to_the_foot, chart.y + chart.height - F64(height)))
@@ -55,20 +54,20 @@ test "each box of a blank chart takes three presses without moving" {
 const trays: List<[PileSize; 4]> = [[6, 6, 6, 6], [12, 10, 1, 1], [0, 12, 0, 12]]
 
 // Two to five nights, with piles of one and two digits.
-fn any_study(edit rng: random.Rng) -> Study {
-  var study = after_nights(1)
+fn any_nights(edit rng: random.Rng) -> List<Night> {
+  var nights: List<Night> = [first_night]
   for _ in 0..=rng.below(4) {
-    study.begin_evening()
-    for spot in Spot.all {
+    var night = first_night
+    for edit cage in night.cages {
       piles = trays[rng.below(trays.size)]
       open_to = Visitor.all.filter(_ => rng.below(5) > 0)
-      study.set_cage(spot, Cage { open_to, piles })
+      cage = Cage { open_to, piles }
     }
 
-    study.pass_night()
+    nights.push(night)
   }
 
-  study
+  nights
 }
 
 // What else on the page a mark can change.
@@ -97,16 +96,13 @@ test "no press on the chart moves its box or resizes the page, whatever is showi
   showing = each(Showing.all)
   (width, height) = each((320, 640), (360, 740), (800, 1300), (1000, 700), (1440, 600))
   var rng = random.new(width + Int(showing))
-  var study = any_study(edit rng)
 
   // From the true web, each press makes notes come and go, and changes which cages fit.
-  links = study.square.hidden_web().web.links
-  for link in links { study.toggle_link(link) }
-  tab = open_study(study)
+  tab = open_study(study_after(any_nights(edit rng), sketch: true_web))
   tab.resize(width, height)
   show(tab, showing)
   sizes = heights(tab)
-  for link in rng.sample(links, 4) {
+  for link in rng.sample(true_web.links, 4) {
     scroll_page(tab, to_the_foot)
     scroll_page(tab, -F64(rng.below(3) * 80))
     target = box(words.statement(link))
@@ -122,7 +118,7 @@ test "no press on the chart moves its box or resizes the page, whatever is showi
 
 test "a replay keeps its size as a web is filled in, however long its lines get" {
   set_time_limit(120s)
-  tab = open_study(after_nights(1))
+  tab = open_study(first_dawn)
   tab.resize(each(320, 390, 820), 800)
   show(tab, :replay)
   sizes = heights(tab)

@@ -1,8 +1,10 @@
 // What "Suggest cages" sets and says, and what it costs.
-import test_tabs { BrowserTab, css, open_tab, wait }
-import ./helpers { first_dawn, open_doors, open_study, pass_night, stars_for_exact_web }
+import test_tabs { BrowserTab, css, open_tab }
+import ../rules/square { Square }
 import ../rules/study { Spot }
 import ../rules/suggestion { suggest }
+import ./helpers { open_doors, open_study, pass_night, stars_for_exact_web }
+import ./studies { first_night, first_square, second_dusk, study_after }
 
 with test_tabs
 
@@ -10,17 +12,11 @@ const price = "If a suggestion sets the cages, this study earns two stars at mos
 const paid = "Help was used, so this study earns two stars at most."
 const promise = "Whatever these cages show, fewer webs will be possible. You may still change them."
 
-fn second_dusk() -> BrowserTab {
-  tab = open_study(first_dawn(216))
-  tab.click("Set up night 2")
-  tab
-}
-
 fn possible_webs(tab: BrowserTab) -> Text { tab.texts(css(".progress dd"))[0] }
 
 test "suggested cages leave fewer webs, and cost a star that a reload doesn't give back" {
   set_time_limit(120s)
-  tab = second_dusk()
+  tab = open_study(second_dusk)
   expect tab.is_visible(price) and possible_webs(tab) == "4"
   tab.click("Suggest cages")
   expect tab.is_visible(promise) and not tab.is_visible(price)
@@ -52,7 +48,7 @@ test "a suggestion sets all three cages, even at the first dusk, and they can st
 
 test "with one web left, a suggestion says so, changes nothing and is free" {
   set_time_limit(120s)
-  tab = second_dusk()
+  tab = open_study(second_dusk)
   open_doors(tab, "A", ["sweeper", "ants"])
   open_doors(tab, "B", ["cats", "pigeons"])
   open_doors(tab, "C", ["mice", "ants"])
@@ -66,9 +62,7 @@ test "with one web left, a suggestion says so, changes nothing and is free" {
 }
 
 test "what a suggestion said doesn't show in a new study" {
-  var study = first_dawn(216)
-  study.begin_evening()
-  tab = open_study(study)
+  tab = open_study(second_dusk)
   tab.click("Suggest cages")
   pass_night(tab)
   tab.click("Set up night 3")
@@ -81,7 +75,8 @@ test "what a suggestion said doesn't show in a new study" {
 
 test "the button doesn't appear under a finger that has just set up the night" {
   set_time_limit(120s)
-  tab = open_study(each(first_dawn(216), first_dawn(14, place: :city)))
+  square = each(first_square, Square { place: :city, number: 14 })
+  tab = open_study(study_after([first_night], square: square))
   tab.resize(each(360, 700, 1366), 900)
   tab.hover("Set up night 2")
   pressed = tab.bounding_box("Set up night 2")

@@ -1,9 +1,9 @@
 // The button, keys and messages of "Undo", and how far back it reaches.
 import test_tabs { BrowserTab, css, open_tab, wait }
 import ./helpers {
-  arrows, box, card, draw, first_dawn, instructions, open_study, pass_night, present,
-  stars_for_exact_web,
+  arrows, box, card, draw, instructions, open_study, pass_night, present, stars_for_exact_web,
 }
+import ./studies { first_dawn }
 
 with test_tabs
 
@@ -116,7 +116,7 @@ test "a new square leaves nothing to undo" {
 
 test "one undo brings back all three cages from under a suggestion, whose price stays paid" {
   set_time_limit(120s)
-  tab = open_study(first_dawn(216))
+  tab = open_study(first_dawn)
   tab.click("Set up night 2")
   for letter in ["A", "B", "C"] {
     tab.click("Let ants into cage {letter}")
@@ -138,7 +138,7 @@ test "one undo brings back all three cages from under a suggestion, whose price 
 
 test "a hint isn't a change, and an undo from before it takes away its answer but not its price" {
   set_time_limit(120s)
-  tab = open_study(first_dawn(216))
+  tab = open_study(first_dawn)
   draw(tab, "mice", "bread")
   tab.click("Hint")
   expect tab.count(css(".answer p")) == 1
@@ -243,7 +243,7 @@ test "Ctrl+Z does nothing in a dialog, and a reload keeps an undo but leaves no 
 
 test "no dialog lets Ctrl+Z through, wherever its focus has gone" {
   set_time_limit(240s)
-  tab = open_study(first_dawn(216))
+  tab = open_study(first_dawn)
   draw(tab, "cats", "fish")
   draw(tab, "ants", "apple")
   tab.click("Undo")
