@@ -1,6 +1,6 @@
 // Setting the cages, letting night fall, and counting at dawn.
 import test_tabs { css, open_tab, wait }
-import ./helpers { pass_night }
+import ./helpers { Press, pass_night, press_by }
 
 with test_tabs
 
@@ -86,20 +86,13 @@ test "a double tap that sets up a night doesn't spend it" {
   expect tab.texts(css(".sky h2")) == ["Night 2 of 5"]
 }
 
-type Press = click | tap | enter | space
-
 test "a run of quick presses moves the study on by one step, even if it outlasts the dark" {
   set_time_limit(120s)
   tab = open_tab("/")
-  (lamp, press) = (css(".strip button"), each(Press.all))
+  (lamp, press) = (css(".strip button"), each(Press.double_click, :tap, :enter, :space))
   for heading in ["Dawn after night 1", "Night 2 of 5"] {
     for _ in 0..10 {
-      match press {
-        :click => tab.double_click(lamp)
-        :tap => tab.tap(lamp)
-        :enter | :space => tab.press_in(lamp, press.name)
-      }
-
+      press_by(tab, press, lamp)
       wait(400ms)
     }
 

@@ -2,7 +2,9 @@
 import test_tabs { BrowserTab, css, open_blank_tab, open_tab }
 import ../rules/web { possible_links }
 import ../words
-import ./helpers { arrows, box, draw, draw_nearly_all, pass_night, present, set_mark }
+import ./helpers {
+  Press, arrows, box, draw, draw_nearly_all, pass_night, present, press_by, set_mark,
+}
 
 with test_tabs
 
@@ -39,22 +41,15 @@ test "the chart has all 30 links, by visitor and then by food or victim" {
   expect possible_links.map(link => words.statement(link)) == expected
 }
 
-type Press = click | tap | enter | space
-
 test "presses draw a link, cross it out and clear it, by mouse, touch or keyboard" {
   set_time_limit(120s)
-  press = each(Press.all)
+  press = each(Press.click, :tap, :enter, :space)
   tab = open_blank_tab()
   if press == :tap { tab.add_touch_screen() }
   tab.visit("/")
   target = box("the cats scare the mice")
   for label in ["drawn", "crossed out", "blank"] {
-    match press {
-      :click => tab.click(target)
-      :tap => tab.tap(target)
-      :enter | :space => tab.press_in(target, press.name)
-    }
-
+    press_by(tab, press, target)
     expect tab.name_of(target) == "the cats scare the mice: {label}"
     expect marks(tab) == (Int(label == "drawn"), Int(label == "crossed out"))
     expect arrows(tab) == if label == "drawn" { ["the cats scare the mice"] } else { [] }

@@ -2,11 +2,14 @@
 import json
 import test_tabs { BrowserTab, css, open_blank_tab, wait }
 import ../rules/chart { Mark }
+import ../rules/square { Place }
 import ../rules/study { Study }
 import ../words
 import ./studies { true_web }
 
 pub const instructions = "Drag from a visitor to a food that it takes, or to a visitor that it scares. Or click one and then the other."
+
+pub const paid = "Help was used, so this study earns two stars at most."
 
 // Opens the page in a browser that has this study saved.
 pub fn open_study(saved: Study, browser: Str = "tab") -> BrowserTab {
@@ -59,19 +62,24 @@ pub fn open_doors(tab: BrowserTab, letter: Str, names: [Str]) {
   }
 }
 
-// These three nights settle the first square's web.
+// Sets up the next night, with just the named doors of each cage open, and lets it fall.
+pub fn run_night(tab: BrowserTab, night: Int, a: [Str], b: [Str], c: [Str]) {
+  tab.click("Set up night {night}")
+  open_doors(tab, "A", a)
+  open_doors(tab, "B", b)
+  open_doors(tab, "C", c)
+  pass_night(tab)
+}
+
+// These two nights leave only the first square's web.
+pub fn run_two_nights(tab: BrowserTab) {
+  pass_night(tab)
+  run_night(tab, 2, ["sweeper", "ants"], ["cats", "pigeons"], ["mice", "ants"])
+}
+
 pub fn run_three_nights(tab: BrowserTab) {
-  pass_night(tab)
-  tab.click("Set up night 2")
-  open_doors(tab, "A", ["sweeper", "ants"])
-  open_doors(tab, "B", ["cats", "pigeons"])
-  open_doors(tab, "C", ["mice", "ants"])
-  pass_night(tab)
-  tab.click("Set up night 3")
-  open_doors(tab, "A", ["sweeper", "cats"])
-  open_doors(tab, "B", ["cats", "mice"])
-  open_doors(tab, "C", ["pigeons", "ants"])
-  pass_night(tab)
+  run_two_nights(tab)
+  run_night(tab, 3, ["sweeper", "cats"], ["cats", "mice"], ["pigeons", "ants"])
 }
 
 // All of the first square's web, except that the mice scare the ants.
@@ -82,6 +90,11 @@ pub fn draw_nearly_all(tab: BrowserTab) {
     (from, to) = pair.cut(' ')
     draw(tab, from, to else panic("each pair has a space"))
   }
+}
+
+pub fn draw_true_web(tab: BrowserTab) {
+  draw_nearly_all(tab)
+  draw(tab, "mice", "ants")
 }
 
 pub fn present(tab: BrowserTab) {
@@ -102,8 +115,29 @@ pub fn scroll_page(tab: BrowserTab, pixels: F64) { tab.scroll_by(css(".tools"), 
 
 pub const to_the_foot = 9999.0
 
-pub fn start_village(tab: BrowserTab, number: Int) {
+pub const number_field: Text = css("dialog [inputmode]")
+
+// Starts a study by "New square". What isn't given is left as the dialog offers it.
+pub fn start_square(tab: BrowserTab, place: Place? = none, number: Int? = none) {
   tab.click("New square")
-  tab.type(css("dialog [inputmode]"), "{number}")
+  if place is some(kind) { tab.click(css("[value={kind.name}]")) }
+  if number is some(chosen) { tab.type(number_field, "{chosen}") }
   tab.click("Start")
+}
+
+pub type Press = click | double_click | tap | enter | space
+
+pub fn press_by(tab: BrowserTab, press: Press, target: Str) {
+  match press {
+    :click => tab.click(target)
+    :double_click => tab.double_click(target)
+    :tap => tab.tap(target)
+    :enter | :space => tab.press_in(target, press.name)
+  }
+}
+
+// Presses whatever is under the pointer.
+pub fn press_in_place(tab: BrowserTab) {
+  tab.pointer_down()
+  tab.pointer_up()
 }

@@ -3,14 +3,14 @@ import test_tabs { BrowserTab, css, open_tab, wait }
 import ../rules/web { Link, Web, possible_links }
 import ../words
 import ./helpers {
-  arrows, box, draw, open_study, pass_night, present, set_mark, stars_for_exact_web,
+  arrows, box, draw, open_study, paid, pass_night, present, set_mark, stars_for_exact_web,
+  start_square,
 }
 import ./studies { first_dawn, first_night, study_after }
 
 with test_tabs
 
 const price = "If a hint names a link, this study earns two stars at most."
-const paid = "Help was used, so this study earns two stars at most."
 
 fn answer(tab: BrowserTab) -> List<Text> { tab.texts(css(".answer p")) }
 
@@ -114,9 +114,7 @@ test "the price is given beforehand, and neither a reload nor another tab undoes
   expect stars_for_exact_web(each(tab, other)) == 2 and tab.is_visible(paid)
 
   // A square that's started over has its stars again.
-  tab.click("New square")
-  tab.type(css("dialog [inputmode]"), "216")
-  tab.click("Start")
+  start_square(tab, number: 216)
   expect tab.is_visible(price)
 }
 

@@ -5,7 +5,7 @@ import ../rules/cage { Cage }
 import ../rules/square { Place, Square }
 import ../rules/study { Study }
 import ../words
-import ./helpers { arrows, card, draw, open_study, pass_night, present, start_village }
+import ./helpers { arrows, card, draw, number_field, open_study, pass_night, present, start_square }
 import ./studies { first_dawn, first_dusk, first_night, second_dusk, study_after, village }
 
 with test_tabs
@@ -18,8 +18,8 @@ test "a new square starts afresh, with a web of its own" {
   draw(tab, "cats", "fish")
   present(tab)
   tab.click("Try another square")
-  expect not tab.is_visible(warning) and tab.value(css("dialog [inputmode]")) != "216"
-  tab.type(css("dialog [inputmode]"), "344")
+  expect not tab.is_visible(warning) and tab.value(number_field) != "216"
+  tab.type(number_field, "344")
   tab.click("Start")
   expect tab.is_visible("Village green no. 344") and tab.is_visible("Night 1 of 5")
   expect arrows(tab) == [] and tab.count(css(".notes tbody tr")) == 0
@@ -43,8 +43,8 @@ test "the picker refuses a bad number, and warns before it throws a study away" 
   tab.click("New square")
   expect tab.is_visible(warning)
   for number in ["", "0", "1000", "ten"] {
-    tab.type(css("dialog [inputmode]"), "7")
-    tab.type(css("dialog [inputmode]"), number)
+    tab.type(number_field, "7")
+    tab.type(number_field, number)
     expect tab.is_disabled("Start")
   }
 
@@ -76,10 +76,7 @@ test "the picker warns just when the player has made something, and hasn't prese
 test "a night that's falling isn't spent in the next square" {
   tab = open_tab("/")
   tab.click("Let night fall")
-  tab.click("New square")
-  tab.click(css("[value=city]"))
-  tab.type(css("dialog [inputmode]"), "7")
-  tab.click("Start")
+  start_square(tab, place: :city, number: 7)
   wait(9s)
   expect tab.is_visible("Old city no. 7") and tab.is_visible("Night 1 of 5")
 }
@@ -89,8 +86,7 @@ test "a replay ends when another tab starts a new square" {
   pass_night(tab)
   present(tab)
   expect other.is_visible("Night 1, as it happened")
-  tab.click("New square")
-  tab.click("Start")
+  start_square(tab)
   expect other.is_visible("Night 1 of 5")
 }
 
@@ -99,7 +95,7 @@ test "starting the same square again ends its replay" {
   pass_night(tab)
   tab.click("Set up night 2")
   tab.click("Act it out")
-  start_village(tab, 216)
+  start_square(tab, number: 216)
   expect tab.texts(css(".sky h2")) == ["Night 1 of 5"] and tab.count(css(".cage")) == 3
 }
 
@@ -121,7 +117,7 @@ test "nothing of the old study shows in a new one, whichever square and tab it s
   for button in activity.buttons { tab.click(button) }
 
   square = village(each(216, 344))
-  start_village(if each(false, true) { open_tab("/") } else { tab }, square.number)
+  start_square(if each(false, true) { open_tab("/") } else { tab }, number: square.number)
   wait(3s)
   expect tab.screen() == open_study(Study(square), browser: "fresh").screen()
 }
@@ -169,8 +165,7 @@ test "a key throws a study away only on Start or in the number, and with the war
         expect not alert.overlaps(tab.bounding_box(css("dialog :focus")))
       }
 
-      is_chosen =
-        tab.is_focused("Start") or (tab.is_focused(css("dialog [inputmode]")) and key != "space")
+      is_chosen = tab.is_focused("Start") or (tab.is_focused(number_field) and key != "space")
       tab.press(key)
       expect tab.is_visible("Village green no. 216") != is_chosen
     }

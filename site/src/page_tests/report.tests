@@ -1,8 +1,8 @@
 // Presenting a web, and the report with its corrections and stars.
 import test_tabs { css, open_tab, wait }
 import ./helpers {
-  arrows, card, draw, draw_nearly_all, open_doors, open_study, pass_night, present,
-  run_three_nights,
+  arrows, card, draw, draw_nearly_all, draw_true_web, open_doors, open_study, paid, pass_night,
+  present, run_three_nights,
 }
 import ./studies { first_night, study_after, true_web }
 
@@ -12,8 +12,7 @@ test "the right web in three nights earns three stars" {
   set_time_limit(120s)
   tab = open_tab("/")
   run_three_nights(tab)
-  draw_nearly_all(tab)
-  draw(tab, "mice", "ants")
+  draw_true_web(tab)
   tab.click("Present my web")
   expect tab.has_text(css("dialog"), "no other web")
   tab.click("Present it")
@@ -53,8 +52,7 @@ test "presenting waits for a dawn, warns of doubts, and can be called off" {
   expect tab.has_text(css("dialog"), "It doesn't fit every cage")
   tab.click("Not yet")
 
-  draw_nearly_all(tab)
-  draw(tab, "mice", "ants")
+  draw_true_web(tab)
   tab.click("Set up night 2")
   wait(1s)
   tab.click("Let night fall")
@@ -90,8 +88,7 @@ test "a fourth night costs a star" {
   }
 
   pass_night(tab)
-  draw_nearly_all(tab)
-  draw(tab, "mice", "ants")
+  draw_true_web(tab)
   present(tab)
   expect tab.attribute(css(".web-panel .stars"), "aria-label") == "2 of 3 stars"
 }
@@ -105,5 +102,5 @@ test "with help, the exact web earns two stars up to the fourth night, and the r
   tab = open_study(study)
   expected = if is_helped { [2, 2, 2, 2, 1] } else { [3, 3, 3, 2, 1] }
   expect tab.count(css(".stars .earned")) == expected[nights - 1]
-  expect tab.is_visible("Help was used, so this study earns two stars at most.") == is_helped
+  expect tab.is_visible(paid) == is_helped
 }

@@ -1,6 +1,6 @@
 // Saves that can't be read, and a browser that can't save.
 import test_tabs { open_tab }
-import ./helpers { arrows, draw, pass_night, start_village }
+import ./helpers { arrows, draw, pass_night, start_square }
 
 with test_tabs
 
@@ -20,6 +20,6 @@ test "play goes on after a damaged save, and while nothing can be saved" {
   draw(tab, "cats", "fish")
   draw(tab, "mice", "cheese")
   expect tab.is_visible("Dawn after night 1") and arrows(tab).size == 2
-  start_village(tab, 344)
+  start_square(tab, number: 344)
   expect tab.is_visible("Village green no. 344") and arrows(tab) == []
 }

@@ -2,7 +2,7 @@
 import json
 import test_tabs { BrowserTab, css }
 import ../rules/study { Study }
-import ./helpers { box, draw, open_study, pass_night, present, stars_for_exact_web }
+import ./helpers { box, draw, open_study, pass_night, present, stars_for_exact_web, start_square }
 import ./studies { first_dawn, first_night, second_dusk, study_after, village }
 
 with test_tabs
@@ -42,10 +42,7 @@ fn make(tab: BrowserTab, move: Move) {
     :hint => tab.click("Hint")
     :suggestion => tab.click("Suggest cages")
     :presenting => present(tab)
-    :new_square => {
-      tab.click("New square")
-      tab.click("Start")
-    }
+    :new_square => start_square(tab)
   }
 }
 

@@ -6,15 +6,10 @@ import ../rules/cast { Visitor }
 import ../rules/study { Night }
 import ../rules/web { possible_links }
 import ../words
-import ./helpers { box, card, open_study, present, scroll_page, to_the_foot }
+import ./helpers { box, card, open_study, present, press_in_place, scroll_page, to_the_foot }
 import ./studies { first_dawn, first_night, later_night, study_after, true_web }
 
 with test_tabs
-
-fn press_in_place(tab: BrowserTab) {
-  tab.pointer_down()
-  tab.pointer_up()
-}
 
 test "crossing out links at the foot of the page leaves a perfect web perfect" {
   set_time_limit(120s)

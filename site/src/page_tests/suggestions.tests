@@ -3,13 +3,14 @@ import test_tabs { BrowserTab, css, open_tab }
 import ../rules/square { Square }
 import ../rules/study { Spot }
 import ../rules/suggestion { suggest }
-import ./helpers { open_doors, open_study, pass_night, stars_for_exact_web }
+import ./helpers {
+  open_doors, open_study, paid, pass_night, run_two_nights, stars_for_exact_web, start_square,
+}
 import ./studies { first_night, first_square, second_dusk, study_after }
 
 with test_tabs
 
 const price = "If a suggestion sets the cages, this study earns two stars at most."
-const paid = "Help was used, so this study earns two stars at most."
 const promise = "Whatever these cages show, fewer webs will be possible. You may still change them."
 
 fn possible_webs(tab: BrowserTab) -> Text { tab.texts(css(".progress dd"))[0] }
@@ -48,11 +49,8 @@ test "a suggestion sets all three cages, even at the first dusk, and they can st
 
 test "with one web left, a suggestion says so, changes nothing and is free" {
   set_time_limit(120s)
-  tab = open_study(second_dusk)
-  open_doors(tab, "A", ["sweeper", "ants"])
-  open_doors(tab, "B", ["cats", "pigeons"])
-  open_doors(tab, "C", ["mice", "ants"])
-  pass_night(tab)
+  tab = open_tab("/")
+  run_two_nights(tab)
   tab.click("Set up night 3")
   before = tab.stored(:local, "study")
   tab.click("Suggest cages")
@@ -68,8 +66,7 @@ test "what a suggestion said doesn't show in a new study" {
   tab.click("Set up night 3")
   tab.click("Suggest cages")
   expect tab.has_text(css(".suggestion"), "Only one web is left")
-  tab.click("New square")
-  tab.click("Start")
+  start_square(tab)
   expect tab.texts(css(".suggestion")) == ["Suggest cages {price}"]
 }
 

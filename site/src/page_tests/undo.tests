@@ -1,7 +1,8 @@
 // The button, keys and messages of "Undo", and how far back it reaches.
 import test_tabs { BrowserTab, css, open_tab, wait }
 import ./helpers {
-  arrows, box, card, draw, instructions, open_study, pass_night, present, stars_for_exact_web,
+  arrows, box, card, draw, instructions, open_study, pass_night, present, press_in_place,
+  stars_for_exact_web, start_square,
 }
 import ./studies { first_dawn }
 
@@ -108,9 +109,7 @@ test "a move in another tab leaves nothing to undo, and an undo reaches both tab
 test "a new square leaves nothing to undo" {
   tab = open_tab("/")
   draw(tab, "cats", "fish")
-  tab.click("New square")
-  tab.type(css("dialog [inputmode]"), each("216", "217"))
-  tab.click("Start")
+  start_square(tab, number: each(216, 217))
   expect tab.is_disabled("Undo")
 }
 
@@ -258,8 +257,7 @@ test "no dialog lets Ctrl+Z through, wherever its focus has gone" {
   if opener == "Present my web" {
     // This one stays open after a click outside it.
     tab.point_at(css("dialog"), -40.0, 40.0)
-    tab.pointer_down()
-    tab.pointer_up()
+    press_in_place(tab)
     tab.press("ctrl+z")
   }
 
@@ -285,9 +283,7 @@ test "nothing is undone after presenting, or after starting the square over" {
   expect tab.is_disabled("Undo") and tab.count(css(".toast")) == 0
   expect tab.texts(css(".web-panel")) == report and tab.stored(:local, "study") == saved
 
-  tab.click("New square")
-  tab.type(css("dialog [inputmode]"), "216")
-  tab.click("Start")
+  start_square(tab, number: 216)
   tab.press("ctrl+z")
   expect tab.is_disabled("Undo") and arrows(tab) == [] and tab.is_visible("Night 1 of 5")
 }
@@ -336,8 +332,7 @@ test "the only message is about the latest undo, and is true while it shows" {
         may_show = false
       }
       :start_over => {
-        tab.click("New square")
-        tab.click("Start")
+        start_square(tab)
         may_show = false
       }
     }

@@ -1,10 +1,10 @@
 import ./cage { Cage }
 import ./census { count_fitting_webs }
-import ./square { Place, SquareNumber }
 import ./study { Study }
 
-fn first_night(place: Place, number: SquareNumber) -> List<Entry> {
-  square = Square { place, number }
+const green = Square { place: :village, number: 216 }
+
+fn first_night(square: Square) -> List<Entry> {
   write_up(square.hidden_web().web, [Study(square).plan])
 }
 
@@ -18,20 +18,20 @@ fn drawing(links: List<Link>, crosses: List<Link> = []) -> Chart {
 }
 
 test "a link that one cage settles comes before those that need several" {
-  entries = first_night(:village, 216)
+  entries = first_night(green)
   expect summary(find_hint(entries, Chart {})) == (:takes(:mice, :cheese), true, ["1C"])
   expect summary(find_hint(entries, drawing([:takes(:mice, :cheese)])))
     == (:takes(:sweeper, :fish), true, ["1B", "1C"])
 }
 
 test "one cage can settle a link while 712,900 webs are still possible" {
-  entries = first_night(:town, 923)
+  entries = first_night(Square { place: :town, number: 923 })
   expect count_fitting_webs(entries) == 712_900
   expect summary(find_hint(entries, Chart {})) == (:takes(:sweeper, :bread), true, ["1B"])
 }
 
 test "a wrong mark comes first, unless its link is open" {
-  entries = first_night(:village, 216)
+  entries = first_night(green)
   (apple, bread, scare) =
     (Link.takes(:cats, :apple), Link.takes(:mice, :bread), Link.scares(:cats, :mice))
   expect summary(find_hint(entries, drawing([apple, bread], crosses: [scare])))
@@ -41,8 +41,8 @@ test "a wrong mark comes first, unless its link is open" {
 }
 
 test "following every hint marks 23 links rightly, and never names the other 7" {
-  entries = first_night(:village, 216)
-  var study = Study(Square { place: :village, number: 216 })
+  entries = first_night(green)
+  var study = Study(green)
   study.set_mark(:scares(:cats, :mice), :crossed)
   var named = List<Fact>()
   while find_hint(entries, study.chart()) is :named(fact, _) {
@@ -65,8 +65,7 @@ test "cages that let nobody in leave all 30 links open" {
 }
 
 test "of two cages that are just alike, a hint shows the earlier" {
-  square = Square { place: :village, number: 216 }
-  entries = write_up(square.hidden_web().web, List.filled(5, Study(square).plan))
+  entries = write_up(green.hidden_web().web, List.filled(5, Study(green).plan))
   expect summary(find_hint(entries, Chart {})).2 == ["1C"]
   expect summary(find_hint(entries, drawing([:takes(:mice, :cheese)]))).2 == ["1B", "1C"]
 }
