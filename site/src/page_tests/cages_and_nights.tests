@@ -61,6 +61,22 @@ test "dawn shows what is left in each cage" {
   expect tab.texts(css("[data-spot=c] .counts small"))[1] == "left of 5"
 }
 
+test "the strip says what to do at each dusk, in the dark and at dawn" {
+  (tab, strip) = (open_tab("/"), css(".strip p"))
+  expect tab.texts(strip) == [
+    "The market has closed. Who comes for the scraps? Choose who may enter each cage, or try these three as they stand.",
+  ]
+  tab.click("Let night fall")
+  expect tab.texts(strip) == ["Something is rustling out there…"]
+  wait(3s)
+  tab.click("Set up night 2")
+  expect tab.texts(strip) == [
+    "Change the doors and the piles. A visitor alone shows what it takes, and company shows who scares it.",
+  ]
+  pass_night(tab)
+  expect tab.texts(strip) == ["Count the leftovers, and draw what they tell you in your web."]
+}
+
 test "there are five nights, and an impatient click spends none of them" {
   tab = open_tab("/")
   for night in 1..=4 {

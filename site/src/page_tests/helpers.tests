@@ -25,6 +25,12 @@ pub fn pass_night(tab: BrowserTab) {
   wait(3s)
 }
 
+pub fn piles(tab: BrowserTab, spot: Str) -> List<Text> {
+  tab.texts(css("[data-spot={spot}] .pile b"))
+}
+
+pub fn possible_webs(tab: BrowserTab) -> Text { tab.texts(css(".progress dd"))[0] }
+
 // A card on the board, by the name of its visitor or its food.
 pub fn card(name: Str) -> Text { css("[data-node={name}]") }
 

@@ -3,10 +3,10 @@ import test_tabs { BrowserTab, css, open_tab, wait }
 import ../rules/web { Link, Web, possible_links }
 import ../words
 import ./helpers {
-  arrows, box, draw, open_study, paid, pass_night, present, set_mark, stars_for_exact_web,
-  start_square,
+  arrows, box, draw, draw_true_web, open_study, paid, pass_night, possible_webs, present,
+  run_three_nights, set_mark, stars_for_exact_web, start_square,
 }
-import ./studies { first_dawn, first_night, study_after }
+import ./studies { first_dawn, first_night, study_after, true_web }
 
 with test_tabs
 
@@ -69,6 +69,36 @@ test "with nothing to name, a hint says how many links are open, and is free" {
   expect ask(tab)
     == "There's nothing to name: your chart has all that the notebook settles. 7 links are open."
   expect tab.is_visible(price) and stars_for_exact_web(tab) == 3 and not tab.is_visible(paid)
+}
+
+test "a hint can come from a later night, and leaves two stars at the third dawn" {
+  set_time_limit(120s)
+  tab = open_tab("/")
+  run_three_nights(tab)
+  expect ask(tab) == "Cage 2A alone shows that the sweeper takes fish."
+  draw_true_web(tab)
+  present(tab)
+  expect tab.count(css(".stars .earned")) == 2
+}
+
+test "with two webs left and all else marked, a hint says that one link is open, and is free" {
+  set_time_limit(120s)
+  tab = open_tab("/")
+  pass_night(tab)
+  tab.click("Set up night 2")
+  tab.click("Let ants into cage C")
+  pass_night(tab)
+  expect possible_webs(tab) == "2"
+
+  draw_true_web(tab)
+  for link in possible_links.filter(it => not true_web.has(it) and it != :takes(:ants, :fish)) {
+    set_mark(tab, words.statement(link), :crossed)
+  }
+
+  expect ask(tab)
+    == "There's nothing to name: your chart has all that the notebook settles. 1 link is open."
+  present(tab)
+  expect tab.count(css(".stars .earned")) == 3
 }
 
 test "hints are there from the first dawn until presenting, except while night falls" {

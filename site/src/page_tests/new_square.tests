@@ -143,6 +143,17 @@ test "two presses of Enter keep the study, and keys alone can still start anothe
   expect arrows(tab) == []
 }
 
+test "with nothing to throw away, Enter on a kind of square starts it" {
+  tab = open_tab("/")
+  tab.press_in("New square", "enter")
+  expect not tab.is_visible(warning)
+  number = tab.value(number_field)
+  tab.press("down")
+  tab.press("enter")
+  expect tab.texts(css("hgroup p, .sky h2")) == ["Market town no. {number}", "Night 1 of 5"]
+  expect tab.count(css("dialog")) == 0
+}
+
 test "a key throws a study away only on Start or in the number, and with the warning in view" {
   set_time_limit(120s)
   (width, height) = each((1280, 800), (683, 325), (320, 480))

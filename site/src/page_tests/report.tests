@@ -43,6 +43,22 @@ test "each error is marked, with the cage that would have shown it" {
   expect tab.is_disabled(card("cats"))
 }
 
+test "two errors are very nearly right and three aren't, and neither earns a star" {
+  set_time_limit(120s)
+  (has_false_link, headline) = each((false, "Very nearly"), (true, "The square kept some secrets"))
+  tab = open_tab("/")
+  pass_night(tab)
+  for link in true_web.links {
+    if link is :takes(taker, food) { draw(tab, taker.name, food.name) }
+  }
+
+  expect arrows(tab).size == 8
+  if has_false_link { draw(tab, "cats", "apple") }
+  present(tab)
+  expect tab.texts(css("#web-title")) == [headline]
+  expect tab.name_of(css(".web-panel .stars")) == "0 of 3 stars"
+}
+
 test "presenting waits for a dawn, warns of doubts, and can be called off" {
   set_time_limit(120s)
   tab = open_tab("/")

@@ -1,9 +1,11 @@
 // A tab that's frozen in the background misses what other tabs save, and so shows an old study.
 import json
-import test_tabs { BrowserTab, css }
+import test_tabs { BrowserTab, css, open_tab }
 import ../rules/study { Study }
-import ./helpers { box, draw, open_study, pass_night, present, stars_for_exact_web, start_square }
-import ./studies { first_dawn, first_night, second_dusk, study_after, village }
+import ./helpers {
+  box, draw, open_study, pass_night, piles, present, stars_for_exact_web, start_square,
+}
+import ./studies { first_dawn, first_dusk, first_night, second_dusk, study_after, village }
 
 with test_tabs
 
@@ -90,4 +92,22 @@ test "a hint doesn't carry over to a fresh study that has the same notebook" {
   expect tab.count(css(".answer p")) == 1
   tab.store(:local, "study", json.encode(first_dawn))
   expect tab.count(css(".answer p")) == 0
+}
+
+test "a missed save of the very study that's shown stops neither a move nor its undo" {
+  tab = open_tab("/")
+  save_unheard(tab, first_dusk)
+  tab.click("Less bread in cage A")
+  expect piles(tab, "a")[0] == "5" and tab.count(css(".toast")) == 0
+  tab.click("Undo")
+  expect piles(tab, "a")[0] == "6"
+}
+
+test "a move that's refused takes down an undo's message" {
+  tab = open_tab("/")
+  for _ in 0..2 { tab.click("Less bread in cage A") }
+  tab.click("Undo")
+  save_unheard(tab, second_dusk)
+  tab.click(each("Undo", "Less bread in cage A"))
+  expect tab.count(css(".toast")) == 1 and tab.has_text(css(".toast"), "in another tab")
 }

@@ -4,7 +4,8 @@ import ../rules/square { Square }
 import ../rules/study { Spot }
 import ../rules/suggestion { suggest }
 import ./helpers {
-  open_doors, open_study, paid, pass_night, run_two_nights, stars_for_exact_web, start_square,
+  open_doors, open_study, paid, pass_night, piles, possible_webs, run_two_nights,
+  stars_for_exact_web, start_square,
 }
 import ./studies { first_night, first_square, second_dusk, study_after }
 
@@ -13,7 +14,9 @@ with test_tabs
 const price = "If a suggestion sets the cages, this study earns two stars at most."
 const promise = "Whatever these cages show, fewer webs will be possible. You may still change them."
 
-fn possible_webs(tab: BrowserTab) -> Text { tab.texts(css(".progress dd"))[0] }
+fn admitted(tab: BrowserTab, spot: Str) -> List<Text> {
+  tab.texts(css("[data-spot={spot}] [aria-pressed=true]"))
+}
 
 test "suggested cages leave fewer webs, and cost a star that a reload doesn't give back" {
   set_time_limit(120s)
@@ -35,9 +38,8 @@ test "a suggestion sets all three cages, even at the first dusk, and they can st
   night = suggest([]) else panic("there's no suggestion")
   for spot in Spot.all {
     cage = night.cage(spot)
-    expect tab.texts(css("[data-spot={spot.name}] .pile b")) == cage.piles.map(it => "{it}")
-    expect tab.texts(css("[data-spot={spot.name}] [aria-pressed=true]"))
-      == cage.open_to.map(it => it.label.text())
+    expect piles(tab, spot.name) == cage.piles.map(it => "{it}")
+    expect admitted(tab, spot.name) == cage.open_to.map(it => it.label.text())
   }
 
   open_doors(tab, "A", [])
@@ -45,6 +47,23 @@ test "a suggestion sets all three cages, even at the first dusk, and they can st
   expect not tab.is_visible(promise) and tab.is_visible(paid)
   tab.click("Let night fall")
   expect tab.is_disabled("Suggest cages")
+}
+
+test "suggested cages can have uneven piles, and bring 56 webs down to one" {
+  set_time_limit(120s)
+  tab = open_tab("/")
+  start_square(tab, place: :town, number: 2)
+  pass_night(tab)
+  expect possible_webs(tab) == "56"
+  tab.click("Set up night 2")
+  tab.click("Suggest cages")
+  expect admitted(tab, "a") == ["Pigeons", "Mice", "Ants"]
+  expect admitted(tab, "b") == ["Sweeper", "Mice", "Ants"]
+  expect admitted(tab, "c") == ["Cats", "Mice"]
+  expect piles(tab, "b") == ["0", "8", "8", "8"]
+  for spot in ["a", "c"] { expect piles(tab, spot) == ["6", "6", "6", "6"] }
+  pass_night(tab)
+  expect possible_webs(tab) == "1"
 }
 
 test "with one web left, a suggestion says so, changes nothing and is free" {

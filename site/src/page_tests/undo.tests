@@ -1,7 +1,7 @@
 // The button, keys and messages of "Undo", and how far back it reaches.
 import test_tabs { BrowserTab, css, open_tab, wait }
 import ./helpers {
-  arrows, box, card, draw, instructions, open_study, pass_night, present, press_in_place,
+  arrows, box, card, draw, instructions, open_study, pass_night, piles, present, press_in_place,
   stars_for_exact_web, start_square,
 }
 import ./studies { first_dawn }
@@ -14,8 +14,6 @@ fn undo(tab: BrowserTab) -> Text {
   said = tab.texts(css(".toast")).first() else panic("it said nothing")
   said.replace(" ×", "")
 }
-
-fn piles(tab: BrowserTab, spot: Str) -> List<Text> { tab.texts(css("[data-spot={spot}] .pile b")) }
 
 fn is_open(tab: BrowserTab, door: Str) -> Bool { tab.attribute(door, "aria-pressed") == "true" }
 
