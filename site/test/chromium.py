@@ -45,6 +45,12 @@ class Tab:
             time.sleep(0.02)
         sys.exit("The page didn't load.")
 
+    def resize(self, width, height):
+        self.call("Emulation.setDeviceMetricsOverride", width=width, height=height, deviceScaleFactor=1, mobile=False)
+
+    def set_media(self, features):
+        self.call("Emulation.setEmulatedMedia", features=[{"name": name, "value": it} for name, it in features.items()])
+
     def open_study(self, study):
         self.run("text => localStorage.setItem('study', text)", json.dumps(study))
         self.load()

@@ -4,18 +4,9 @@ import sys
 
 sys.dont_write_bytecode = True
 import chromium
+from studies import FIRST_NIGHT, TRUE_WEB, study
 
-EVERYONE = ["sweeper", "cats", "pigeons", "mice", "ants"]
-DOORS = [EVERYONE, ["sweeper", "pigeons", "mice", "ants"], ["mice"]]
-NIGHT = {"cages": [{"open_to": it, "piles": [6, 6, 6, 6]} for it in DOORS]}
-DIETS = "sweeper fish,sweeper apple,cats fish,pigeons bread,pigeons cheese,mice cheese,ants bread,ants apple"
-TRUE_WEB = [{"takes": it.split()} for it in DIETS.split(",")] + [{"scares": ["cats", "mice"]}, {"scares": ["mice", "ants"]}]
 HINT = ".ask button"
-
-
-def study(phase, nights=1, links=(), **rest):
-    square = {"place": "village", "number": 216}
-    return {"square": square, "phase": phase, "plan": NIGHT, "nights": [NIGHT] * nights, "sketch": {"links": links}, **rest}
 
 
 def amount(picture):
@@ -25,9 +16,9 @@ def amount(picture):
 def check_stars(tab):
     reports = [
         study("presented"),
-        study("presented", 5, TRUE_WEB),
-        study("presented", 1, TRUE_WEB, is_helped=True),
-        study("presented", 1, TRUE_WEB),
+        study("presented", [FIRST_NIGHT] * 5, links=TRUE_WEB),
+        study("presented", links=TRUE_WEB, is_helped=True),
+        study("presented", links=TRUE_WEB),
     ]
     for earned, report in enumerate(reports):
         tab.open_study(report)
@@ -61,7 +52,7 @@ STATES = [
     ("a named crossed box", study("dawn"), TRUE_BOX, [TRUE_BOX, TRUE_BOX, HINT]),
     ("a chosen card", study("dawn"), "[data-node=cats]", ["[data-node=cats]"]),
     ("a card that can be linked", study("dawn"), "[data-node=fish]", ["[data-node=cats]"]),
-    ("the replay's night", study("presented", 2), "[aria-label='Replay night 2']", ["[aria-label='Replay night 2']"]),
+    ("the replay's night", study("presented", [FIRST_NIGHT] * 2), "[aria-label='Replay night 2']", ["[aria-label='Replay night 2']"]),
     ("the replay's version", study("presented"), "[aria-label='Whose version']", ["[aria-label='Whose version'] :last-child"]),
 ]
 
@@ -79,10 +70,9 @@ def check_states(tab):
 
 faults = []
 with chromium.open_tab() as tab:
-    tab.call("Emulation.setDeviceMetricsOverride", width=1440, height=1400, deviceScaleFactor=1, mobile=False)
+    tab.resize(1440, 1400)
     for scheme in ["light", "dark"]:
-        media = {"forced-colors": "active", "prefers-color-scheme": scheme, "prefers-reduced-motion": "reduce"}
-        tab.call("Emulation.setEmulatedMedia", features=[{"name": name, "value": it} for name, it in media.items()])
+        tab.set_media({"forced-colors": "active", "prefers-color-scheme": scheme, "prefers-reduced-motion": "reduce"})
         for check in [check_stars, check_hint, check_states]:
             faults += [f"In a {scheme} theme, {fault}." for fault in check(tab)]
 
