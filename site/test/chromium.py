@@ -59,6 +59,19 @@ class Tab:
         """Clicks without moving the pointer or the focus."""
         self.run("it => (document.querySelector(it).click(), new Promise(requestAnimationFrame))", selector)
 
+    def point_at(self, selector):
+        box = self.run("it => document.querySelector(it).getBoundingClientRect().toJSON()", selector)
+        self.call("Input.dispatchMouseEvent", type="mouseMoved", x=box["x"] + box["width"] / 2, y=box["y"] + box["height"] / 2)
+
+    def tab_to(self, selector):
+        """Presses Tab until a match has the focus."""
+        for _ in range(200):
+            for kind in ["keyDown", "keyUp"]:
+                self.call("Input.dispatchKeyEvent", type=kind, key="Tab", windowsVirtualKeyCode=9)
+            if self.run("it => document.activeElement.matches(it)", selector):
+                return
+        sys.exit(f"Tab doesn't reach {selector}.")
+
     def ink(self, selector):
         """A picture of each match, as rows of Bools for the pixels that stand out from its ground."""
         boxes = self.run(
@@ -90,6 +103,7 @@ def open_tab():
     chromium = os.environ.get("CHROME_PATH") or shutil.which("chromium") or sys.exit("Chromium wasn't found.")
     with tempfile.TemporaryDirectory(ignore_cleanup_errors=True) as profile:
         flags = ["--headless", "--disable-background-networking", "--remote-debugging-pipe", f"--user-data-dir={profile}"]
+        flags.append("--blink-settings=primaryHoverType=2,availableHoverTypes=2")  # This gives it a mouse.
         if os.geteuid() == 0:
             flags.append("--no-sandbox")  # Chromium has none for root.
 
