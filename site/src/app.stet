@@ -9,15 +9,16 @@ import ./views/help { Help }
 import ./views/scene { Scene }
 import ./views/square_picker { SquarePicker }
 import ./views/web_panel { WebPanel }
+import ./saving
 
 // Presenting can't be undone, so the page never does it unasked.
 claim before Study.present(_) { dialog.confirm returned true }
 
 // Every save goes through the check that the saved study is the one on the screen.
-claim never uses Storage.set except [game.make]
+claim never uses Storage.set except [saving.save_without_history]
 
-// Any other move goes through game.play, so that the history misses no change.
-claim never uses game.make except [game.play, game.undo, game.start]
+// Any other move goes through game.save_with_history, so that the history misses no change.
+claim never uses saving.save_without_history except [game.save_with_history, game.undo, game.start]
 
 type Popup = help | new_square
 

@@ -1,6 +1,4 @@
-// The study that's being played, which is saved in the browser after every move.
-import storage
-import widgets/toasts
+// The study that's being played: what the views may know of it, and the moves that they can make.
 import ./rules/cage { Cage }
 import ./rules/census { count_fitting_webs }
 import ./rules/chart { Mark }
@@ -12,25 +10,14 @@ import ./rules/square { Square }
 import ./rules/study { Night, Spot, Study }
 import ./rules/suggestion { suggest }
 import ./rules/web { Link, Web }
-import ./words
-
-// This square's animals behave much as one would guess, and its first night runs backward.
-const first_square = Square { place: :village, number: 216 }
+import ./saving
+import ./undoing
 
 const darkness = 2.6s
 
-live saved = storage.slot("study", Study(first_square), on.outside_change: note_replacement())
-
-// How often the study has been replaced, by a fresh start or by another tab's move. The square
-// doesn't show that, since it may be the same one.
-pub var replacements = 0
-
-pub live current = @saved.value
+pub live current = saving.saved
 pub live is_dark = pass_night.running
-
-// This tab's own changes. They aren't saved, so a reload leaves nothing to undo.
-var history = History()
-pub live can_undo = not @history.steps.is_empty() and not @is_dark
+pub live can_undo = undoing.has_changes and not @is_dark
 
 // The square and the entries have values of their own, so that what follows from them isn't redone
 // after every move.
@@ -62,88 +49,52 @@ task forget_answer {
   @answered = none
 }
 
-// A night that's falling is called off, and the history and an undo's message are dropped, since
-// they were all meant for the old study.
-fn note_replacement() {
-  pass_night.stop()
-  tell_of_undo.stop()
-  @history = History()
-  @replacements += 1
-}
-
-// A tab that was frozen has missed what other tabs saved, and its move was meant for the study that
-// it shows. So the move is only made if that's still the saved one.
-fn make(move: pure fn(edit Study)) -> ignorable Bool {
-  tell_of_undo.stop()
-  shown = copy @current
-  is_made = @saved.change(it => {
-    if it != shown { return false }
-    move(edit it)
-    true
-  })
-
-  if not is_made {
-    toasts.show("That wasn't done, since the study had changed in another tab.")
-  }
-
-  is_made
-}
-
-// Makes a move within the study, and tells the history of it.
-fn play(move: pure fn(edit Study)) -> ignorable Bool {
+// Every move within a study goes through here. It returns false if a stale tab's move was refused.
+fn save_with_history(move: pure fn(edit Study)) -> ignorable Bool {
   before = copy @current
-  is_made = make(move)
-  if is_made { @history.note(before, @current) }
+  is_made = saving.save_without_history(move)
+  if is_made { undoing.note_move(before, @current) }
   is_made
 }
 
-pub fn set_cage(spot: Spot, changed: Cage) { play(it => it.set_cage(spot, changed)) }
+pub fn set_cage(spot: Spot, changed: Cage) { save_with_history(it => it.set_cage(spot, changed)) }
 
 pub action pass_night() {
   skip if running
 
   await sleep(darkness)
-  play(it => it.pass_night())
+  save_with_history(it => it.pass_night())
 }
 
-pub fn begin_evening() { play(it => it.begin_evening()) }
+task forget_old_study {
+  restart on saving.replacements
 
-pub fn toggle_link(link: Link) { play(it => it.toggle_link(link)) }
+  pass_night.stop()
+}
 
-pub fn set_mark(link: Link, mark: Mark) { play(it => it.set_mark(link, mark)) }
+pub fn begin_evening() { save_with_history(it => it.begin_evening()) }
+
+pub fn toggle_link(link: Link) { save_with_history(it => it.toggle_link(link)) }
+
+pub fn set_mark(link: Link, mark: Mark) { save_with_history(it => it.set_mark(link, mark)) }
 
 // A link is only named once the study has been saved as having taken help.
 pub fn ask_for_hint() {
   found = find_hint(@entries, @chart)
-  if play(it => if found is :named(_, _) { it.take_hint() }) { @answered = found }
+  if save_with_history(it => if found is :named(_, _) { it.take_hint() }) { @answered = found }
 }
 
 // Returns the cages, or none if only one web is left.
 pub fn suggest_cages() -> Night? {
   suggested = suggest(@entries)
-  if suggested is some(night) { play(it => it.take_suggestion(night)) }
+  if suggested is some(night) { save_with_history(it => it.take_suggestion(night)) }
   suggested
 }
 
 pub fn undo() {
-  if not @can_undo { return }
-  changed = copy @current
-  var restored = copy changed
-  @history.undo(edit restored)
-  if make(it => it = copy restored) { tell_of_undo(words.undone(changed, restored)) }
+  if @can_undo { undoing.undo_latest() }
 }
 
-// The message goes at the next move, which could make it false. Only a toast with a button can be
-// taken down like that, so this one has an empty button, which style.css hides.
-action tell_of_undo(message: Text) {
-  restart if running
+pub fn present() { save_with_history(it => it.present()) }
 
-  _ = await toasts.show_with_button(message, "", kind: :success, duration: 5s)
-}
-
-pub fn present() { play(it => it.present()) }
-
-pub fn start(chosen: Square) {
-  note_replacement()
-  make(it => it = Study(chosen))
-}
+pub fn start(chosen: Square) { saving.start_afresh(chosen) }

@@ -3,6 +3,7 @@ import ../art/arrow { Arrow }
 import ../game
 import ../layout { Point }
 import ../rules/cast { Visitor }
+import ../saving
 import ../web_layout { Node, link_to, node_at }
 import ../words
 import ./diagram { Card, Links }
@@ -29,7 +30,7 @@ pub view Board() {
   }
 
   task forget_old_study {
-    restart on game.replacements
+    restart on saving.replacements
 
     let_go()
   }

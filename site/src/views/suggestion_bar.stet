@@ -4,6 +4,7 @@
 import icons { Icon }
 import ../game
 import ../rules/study { Night }
+import ../saving
 import ../words
 
 type Answer = unasked | suggested(Night) | one_web_left
@@ -12,7 +13,7 @@ pub view SuggestionBar() {
   var answer = Answer.unasked
 
   task forget_old_study {
-    restart on game.replacements
+    restart on saving.replacements
 
     @answer = :unasked
   }
