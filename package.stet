@@ -9,7 +9,7 @@ limits site
   only site/src/game may use site/src/rules/secret.stet
 
   // No view can get help without the study being marked as having taken it.
-  only site/src/game may use site/src/rules/hint.stet, site/src/rules/suggestion.stet
+  only site/src/help may use site/src/rules/hint.stet, site/src/rules/suggestion.stet
 
   // No view can change what "Undo" takes back.
   only site/src/game, site/src/saving may use site/src/undoing.stet

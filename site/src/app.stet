@@ -4,12 +4,12 @@ import widgets/shortcuts
 import widgets/toasts
 import ./game
 import ./rules/study { Study }
+import ./saving
 import ./views/field_notes { FieldNotes }
-import ./views/help { Help }
+import ./views/how_to_play { HowToPlay }
 import ./views/scene { Scene }
 import ./views/square_picker { SquarePicker }
 import ./views/web_panel { WebPanel }
-import ./saving
 
 // Presenting can't be undone, so the page never does it unasked.
 claim before Study.present(_) { dialog.confirm returned true }
@@ -20,7 +20,7 @@ claim never uses Storage.set except [saving.save_without_history]
 // Any other move goes through game.save_with_history, so that the history misses no change.
 claim never uses saving.save_without_history except [game.save_with_history, game.undo, game.start]
 
-type Popup = help | new_square
+type Popup = how_to_play | new_square
 
 const commands = [shortcuts.Command { id: "undo", label: "Undo", keys: "mod+z" }]
 
@@ -47,7 +47,7 @@ view Page() {
         >
           <Icon name={icons.undo_2}/>"Undo"
         </button>
-        <button class="ghost" on.click={@popup = :help}>
+        <button class="ghost" on.click={@popup = :how_to_play}>
           <Icon name={icons.book_open}/>"How to play"
         </button>
         <button class="ghost" on.click={@popup = :new_square}>
@@ -61,7 +61,7 @@ view Page() {
       <WebPanel on.move_on={@popup = :new_square}/>
     </main>
     <div class="light">
-      if @popup == :help { <Help on.close={@popup = none}/> }
+      if @popup == :how_to_play { <HowToPlay on.close={@popup = none}/> }
       if @popup == :new_square { <SquarePicker on.close={@popup = none}/> }
       <dialog.ConfirmDialog/>
       <toasts.ToastList/>

@@ -2,13 +2,11 @@
 import ./rules/cage { Cage }
 import ./rules/census { count_fitting_webs }
 import ./rules/chart { Mark }
-import ./rules/hint { Hint, find_hint }
 import ./rules/history { History }
 import ./rules/notebook
 import ./rules/secret { Secret }
 import ./rules/square { Square }
 import ./rules/study { Night, Spot, Study }
-import ./rules/suggestion { suggest }
 import ./rules/web { Link, Web }
 import ./saving
 import ./undoing
@@ -32,22 +30,6 @@ pub live fitting_webs = count_fitting_webs(@entries)
 
 // The views only get the hidden web from here, once the player's own can't be changed.
 pub live revealed: Web? = @disclosed.revealed
-
-// What "Hint" last answered, until the chart or the notebook changes.
-var answered: Hint? = none
-
-// A tab that was frozen can wake to a fresh study with the same notebook, which hasn't paid for it.
-pub live answer: Hint? = if @answered is some(:named(_, _)) and not @current.is_helped {
-  none
-} else {
-  @answered
-}
-
-task forget_answer {
-  restart on @entries, @chart
-
-  @answered = none
-}
 
 // Every move within a study goes through here. It returns false if a stale tab's move was refused.
 fn save_with_history(move: pure fn(edit Study)) -> ignorable Bool {
@@ -78,18 +60,12 @@ pub fn toggle_link(link: Link) { save_with_history(it => it.toggle_link(link)) }
 
 pub fn set_mark(link: Link, mark: Mark) { save_with_history(it => it.set_mark(link, mark)) }
 
-// A link is only named once the study has been saved as having taken help.
-pub fn ask_for_hint() {
-  found = find_hint(@entries, @chart)
-  if save_with_history(it => if found is :named(_, _) { it.take_hint() }) { @answered = found }
+// A free hint changes nothing, but is still a move, so that a stale tab catches up first.
+pub fn take_hint(is_free: Bool = false) -> Bool {
+  save_with_history(it => if not is_free { it.take_hint() })
 }
 
-// Returns the cages, or none if only one web is left.
-pub fn suggest_cages() -> Night? {
-  suggested = suggest(@entries)
-  if suggested is some(night) { save_with_history(it => it.take_suggestion(night)) }
-  suggested
-}
+pub fn take_suggestion(night: Night) { save_with_history(it => it.take_suggestion(night)) }
 
 pub fn undo() {
   if @can_undo { undoing.undo_latest() }

@@ -31,7 +31,7 @@ pub table stars(errors: Int, nights: Int, is_helped: Bool) -> Int {
   _ | _     | _     => 0
 }
 
-// The stars are as the help promises, and a web with any error gets none.
+// The stars are as "How to play" promises, and a web with any error gets none.
 pub proof fn stars_are_earned(sketch: Web, hidden: Web, nights: Int, is_helped: Bool) {
   require 1 <= nights <= 5
 

@@ -2,6 +2,7 @@
 import icons { Icon }
 import ../art/scraps { Morsel }
 import ../game
+import ../help
 import ../rules/cast { Food }
 import ../rules/notebook { Entry }
 import ../words
@@ -17,8 +18,8 @@ pub view HintBox(is_ready: Bool) {
   var lines = 0
 
   fn ask() {
-    game.ask_for_hint()
-    cages = if game.answer is some(:named(_, evidence)) { evidence.size } else { 0 }
+    help.ask_for_hint()
+    cages = if help.shown_hint is some(:named(_, evidence)) { evidence.size } else { 0 }
     @lines = max(@lines, 3 + cages)
     Window.scroll_into_view("hints")
   }
@@ -37,7 +38,7 @@ pub view HintBox(is_ready: Bool) {
       </small>
     </div>
     <div class="answer" role="status" style.min-height="{1.6 * F64(@lines)}rem">
-      match game.answer {
+      match help.shown_hint {
         none => {}
         some(:nothing(open_links)) => <p>{nothing_to_name(open_links)}</p>
         some(:named(fact, evidence)) => {

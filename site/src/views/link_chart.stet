@@ -5,6 +5,7 @@ import extra/data_table
 import ../art/figures { Portrait }
 import ../art/scraps { Morsel }
 import ../game
+import ../help
 import ../rules/cast { Food, Visitor }
 import ../rules/web { Link }
 import ../web_layout { Node, link_to }
@@ -68,7 +69,7 @@ view Box(link: Link) {
 
   <button
     class="plain box {@mark.name} from-{link.source().name}"
-    class.named={game.answer is some(:named(fact, _)) and fact.link == link}
+    class.named={help.shown_hint is some(:named(fact, _)) and fact.link == link}
     aria-label="{words.statement(link)}: {@mark.label}"
     on.click={game.set_mark(link, @mark.next())}
   >

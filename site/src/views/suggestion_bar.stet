@@ -3,6 +3,7 @@
 // It's below the night's button, so that a double press on "Set up night…" can't land on it.
 import icons { Icon }
 import ../game
+import ../help
 import ../rules/study { Night }
 import ../saving
 import ../words
@@ -19,7 +20,7 @@ pub view SuggestionBar() {
   }
 
   fn ask() {
-    @answer = game.suggest_cages().map(night => Answer.suggested(night)) else :one_web_left
+    @answer = help.suggest_cages().map(night => Answer.suggested(night)) else :one_web_left
   }
 
   <div class="suggestion">

@@ -3,9 +3,9 @@ import widgets/dialog
 import ../art/figures { Portrait }
 import ../rules/cast { Visitor }
 
-pub view Help(on.close) {
-  <dialog.Dialog aria-labelledby="help-title" on.close={on.close()}>
-    <h2 id="help-title" tabindex="-1" autofocus>"How to play"</h2>
+pub view HowToPlay(on.close) {
+  <dialog.Dialog aria-labelledby="how-to-play-title" on.close={on.close()}>
+    <h2 id="how-to-play-title" tabindex="-1" autofocus>"How to play"</h2>
     <p>
       "Every square hides a web of who takes which scraps, and who scares whom. You have three cages a night, for up to five nights, to find it. Tastes differ from square to square, so trust your counts."
     </p>
