@@ -2,7 +2,7 @@
 import ./rules/cage { Cage }
 import ./rules/cast { Food, Visitor }
 import ./rules/chart { Mark }
-import ./rules/evidence { tell_apart }
+import ./rules/fair_web { tell_apart }
 import ./rules/notebook { Entry, Surprise }
 import ./rules/study { Spot, Study }
 import ./rules/web { Link, Web, possible_links }
@@ -30,8 +30,8 @@ expect admitted(Cage([])) == "nobody" and admitted(Cage(Visitor.all)) == "everyo
 expect admitted(Cage([:ants])) == "the ants"
 expect admitted(Cage([:ants, :cats, :sweeper])) == "the sweeper, the cats and the ants"
 
-// A link as a clause, such as "the cats scare the mice".
-pub fn clause(link: Link) -> Text {
+// For an arrow, the line under the web and the report's corrections, as in "the mice eat cheese".
+pub fn link_on_web(link: Link) -> Text {
   match link {
     :takes(:sweeper, food) => "the sweeper sweeps up {food.name}"
     :takes(eater, food) => "the {eater.name} eat {food.name}"
@@ -40,8 +40,9 @@ pub fn clause(link: Link) -> Text {
   }
 }
 
-// A link in the chart's words, such as "the mice take cheese" or "the cats don't scare the ants".
-pub fn statement(link: Link, is_there: Bool = true) -> Text {
+// For a box in the chart, and for a hint or an undo's message, which name a box. There everyone
+// takes, as in "the mice take cheese" or "the sweeper doesn't take fish".
+pub fn link_in_chart(link: Link, is_there: Bool = true) -> Text {
   (verb, object) = match link {
     :takes(_, food) => ("take", "{food.name}")
     :scares(_, victim) => ("scare", "the {victim.name}")
@@ -55,17 +56,20 @@ pub fn statement(link: Link, is_there: Bool = true) -> Text {
   }
 }
 
-expect statement(:takes(:sweeper, :fish)) == "the sweeper takes fish"
-expect statement(:scares(:sweeper, :ants), is_there: false) == "the sweeper doesn't scare the ants"
-expect statement(:scares(:cats, :mice)) == "the cats scare the mice"
-expect statement(:takes(:mice, :bread), is_there: false) == "the mice don't take bread"
+expect link_in_chart(:takes(:sweeper, :fish)) == "the sweeper takes fish"
+
+expect link_in_chart(:scares(:sweeper, :ants), is_there: false)
+  == "the sweeper doesn't scare the ants"
+
+expect link_in_chart(:scares(:cats, :mice)) == "the cats scare the mice"
+expect link_in_chart(:takes(:mice, :bread), is_there: false) == "the mice don't take bread"
 
 // What "Undo" took back, given the study before and after it.
 pub fn undone(changed: Study, restored: Study) -> Text {
   for link in possible_links {
     (mark, earlier) = (changed.chart().mark(link), restored.chart().mark(link))
     if mark != earlier {
-      return "Undid {marking(mark)} “{statement(link)}”. It's {earlier.label} again."
+      return "Undid {marking(mark)} “{link_in_chart(link)}”. It's {earlier.label} again."
     }
   }
 
@@ -121,7 +125,7 @@ fn counts_in(entry: Entry, foods: [Food]) -> Text {
 }
 
 // An experiment that would have shown whether a link is in the hidden web.
-pub fn evidence_about(link: Link, hidden: Web) -> Text {
+pub fn trial_for(link: Link, hidden: Web) -> Text {
   (guess, change) = if hidden.has(link) {
     (hidden.without(link), "Without")
   } else {
@@ -133,5 +137,5 @@ pub fn evidence_about(link: Link, hidden: Web) -> Text {
   "Set out {trial.cage.pile(trial.food)} {trial.food.name} for {admitted(trial.cage)}, and {trial.count(hidden)} are left. {change} this link, it would be {trial.count(guess)}."
 }
 
-expect evidence_about(:scares(:cats, :mice), Web {})
+expect trial_for(:scares(:cats, :mice), Web {})
   == "It would change no count, and such links are never hidden."

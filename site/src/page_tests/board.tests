@@ -21,21 +21,22 @@ test "the line under the web goes back to its instructions when a box changes th
   tab = open_tab("/")
   draw(tab, "cats", "apple")
   tab.click("Let ants into cage C")
-  expect tab.texts(css(".hint")) == ["Drawn: the cats eat apple. Do the same again to undo that."]
+  expect tab.texts(css(".caption"))
+    == ["Drawn: the cats eat apple. Do the same again to undo that."]
   tab.click(box("the cats take apple"))
   expect tab.name_of(box("the cats take apple")) == "the cats take apple: crossed out"
-  expect tab.texts(css(".hint")) == [instructions]
+  expect tab.texts(css(".caption")) == [instructions]
 
   // The old line doesn't come back with the chart that it was about.
   for _ in 0..2 { tab.click(box("the cats take apple")) }
-  expect arrows(tab) == ["the cats eat apple"] and tab.texts(css(".hint")) == [instructions]
+  expect arrows(tab) == ["the cats eat apple"] and tab.texts(css(".caption")) == [instructions]
 }
 
 test "a press on a box calls off a link that's half drawn" {
   tab = open_tab("/")
   tab.click(card("cats"))
   tab.click(box("the ants take fish"))
-  expect tab.texts(css(".hint")) == [instructions]
+  expect tab.texts(css(".caption")) == [instructions]
   draw(tab, "mice", "cheese")
   expect arrows(tab) == ["the ants eat fish", "the mice eat cheese"]
 }

@@ -38,7 +38,7 @@ test "the chart has all 30 links, by visitor and then by food or victim" {
   }
 
   // Hints go by this list.
-  expect possible_links.map(link => words.statement(link)) == expected
+  expect possible_links.map(link => words.link_in_chart(link)) == expected
 }
 
 test "presses draw a link, cross it out and clear it, by mouse, touch or keyboard" {

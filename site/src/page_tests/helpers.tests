@@ -110,7 +110,7 @@ pub fn present(tab: BrowserTab) {
 
 // Presents the exact web of the first square, whatever has been drawn so far.
 pub fn stars_for_exact_web(tab: BrowserTab) -> Int {
-  for link in true_web.links { set_mark(tab, words.statement(link), :drawn) }
+  for link in true_web.links { set_mark(tab, words.link_in_chart(link), :drawn) }
 
   present(tab)
   tab.count(css(".stars .earned"))

@@ -63,7 +63,7 @@ test "with nothing to name, a hint says how many links are open, and is free" {
   ]
   tab = open_study(first_dawn)
   for link in possible_links.filter(it => not open.has(it)) {
-    set_mark(tab, words.statement(link), if drawn.has(link) { :drawn } else { :crossed })
+    set_mark(tab, words.link_in_chart(link), if drawn.has(link) { :drawn } else { :crossed })
   }
 
   expect ask(tab)
@@ -92,7 +92,7 @@ test "with two webs left and all else marked, a hint says that one link is open,
 
   draw_true_web(tab)
   for link in possible_links.filter(it => not true_web.has(it) and it != :takes(:ants, :fish)) {
-    set_mark(tab, words.statement(link), :crossed)
+    set_mark(tab, words.link_in_chart(link), :crossed)
   }
 
   expect ask(tab)

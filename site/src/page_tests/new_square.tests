@@ -34,7 +34,7 @@ test "the browser makes the same web for a square as the other tests do" {
   set_time_limit(120s)
   square = Square { place: each(Place.all), number: each(1, 999) }
   tab = open_study(study_after([first_night], phase: :presented, square: square))
-  expect arrows(tab, ".missed") == square.hidden_web().web.links.map(words.clause)
+  expect arrows(tab, ".missed") == square.hidden_web().web.links.map(words.link_on_web)
 }
 
 test "the picker refuses a bad number, and warns before it throws a study away" {

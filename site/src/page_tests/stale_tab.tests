@@ -60,7 +60,7 @@ test "no move changes a study that the player hasn't seen, and she's shown it in
   expect tab.stored(:local, "study") == json.encode(newer)
   expect tab.texts(css("hgroup p")) == [newer.square.title()] and tab.count(css(".arrow")) == 1
   expect tab.has_text(css(".toast"), "the study had changed in another tab")
-  expect tab.has_text(css(".hint"), "Drag from a visitor") and tab.count(css(".answer p")) == 0
+  expect tab.has_text(css(".caption"), "Drag from a visitor") and tab.count(css(".answer p")) == 0
   expect tab.is_disabled("Undo")
 }
 

@@ -35,7 +35,7 @@ test "each box of a blank chart takes three presses without moving" {
   tab.resize(width, height)
   chart = tab.bounding_box(css(".chart"))
   scroll_page(tab, each(to_the_foot, chart.y + chart.height - F64(height)))
-  for statement in possible_links.map(link => words.statement(link)) {
+  for statement in possible_links.map(link => words.link_in_chart(link)) {
     tab.hover(box(statement))
     top = tab.bounding_box(box(statement)).y
     for label in ["drawn", "crossed out", "blank"] {
@@ -100,7 +100,7 @@ test "no press on the chart moves its box or resizes the page, whatever is showi
   for link in rng.sample(true_web.links, 4) {
     scroll_page(tab, to_the_foot)
     scroll_page(tab, -F64(rng.below(3) * 80))
-    target = box(words.statement(link))
+    target = box(words.link_in_chart(link))
     tab.hover(target)
     top = tab.bounding_box(target).y
     for _ in 0..3 {
@@ -118,7 +118,7 @@ test "a replay keeps its size as a web is filled in, however long its lines get"
   show(tab, :replay)
   sizes = heights(tab)
   for link in possible_links.filter(it => it is :takes(_, _) | :scares(_, :ants)) {
-    tab.click(box(words.statement(link)))
+    tab.click(box(words.link_in_chart(link)))
     expect heights(tab) == sizes
   }
 }

@@ -86,7 +86,7 @@ test "a drag that draws nothing doesn't count, and there's no redo" {
   draw(tab, "cats", "mice")
   tab.drag(card("ants"), card("cats"))
   tab.click("Undo")
-  expect arrows(tab) == [] and tab.texts(css(".hint")) == [instructions]
+  expect arrows(tab) == [] and tab.texts(css(".caption")) == [instructions]
   draw(tab, "ants", "bread")
   tab.click("Undo")
   expect tab.count(css(".chart .blank")) == 30 and tab.is_disabled("Undo")
@@ -187,10 +187,11 @@ test "Ctrl+Z or Cmd+Z brings back a cross from under an arrow, and goes on from 
   (tab, keys, link) = (open_tab("/"), each("ctrl+z", "meta+z"), "the cats take apple")
   for _ in 0..2 { tab.click(box(link)) }
   tab.drag(card("cats"), card("apple"))
-  expect tab.name_of(box(link)) == "{link}: drawn" and tab.has_text(css(".hint"), "Drawn")
+  expect tab.name_of(box(link)) == "{link}: drawn" and tab.has_text(css(".caption"), "Drawn")
   for label in ["crossed out", "drawn", "blank"] {
     tab.press(keys)
-    expect tab.name_of(box(link)) == "{link}: {label}" and tab.texts(css(".hint")) == [instructions]
+    expect tab.name_of(box(link)) == "{link}: {label}"
+      and tab.texts(css(".caption")) == [instructions]
     expect arrows(tab).size == Int(label == "drawn")
   }
 }

@@ -5,7 +5,7 @@
 import random
 import ./cage { Cage, PileSize }
 import ./cast { Food, Visitor, adds_one_bit, has_bit, is_choice, subsets }
-import ./evidence { FairWeb, diets_always_show, is_fair, look_alike }
+import ./fair_web { FairWeb, diets_always_show, is_fair, look_alike }
 import ./night { guests, is_in_order, left_over, sum_in_order, wanted }
 import ./notebook { Entry }
 import ./web { Link, Web, possible_links, possible_scares }

@@ -4,7 +4,7 @@ import random { Rng }
 import ./cage { Cage }
 import ./cast { Food, Visitor }
 import ./census { could_be_hidden }
-import ./evidence { FairWeb, diets_always_show }
+import ./fair_web { FairWeb, diets_always_show }
 import ./night { left_over }
 import ./web { Link, Web, possible_diets, possible_scares }
 

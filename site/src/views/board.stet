@@ -19,14 +19,14 @@ pub view Board() {
   var chosen: Visitor? = none
   var drag: Drag? = none
   var is_press_spent = false
-  var hint: Text = instructions
+  var caption: Text = instructions
 
   // The chart as the board last left it or found it, which tells its own changes from the rest.
   var known_chart = game.chart
 
   fn let_go() {
     if @drag is not none { @is_press_spent = true }
-    (@chosen, @drag, @hint) = (none, none, instructions)
+    (@chosen, @drag, @caption) = (none, none, instructions)
   }
 
   task forget_old_study {
@@ -47,14 +47,14 @@ pub view Board() {
     link = link_to(from, target)
     if target == :visitor(from) { return }
     if not link.is_possible() {
-      @hint = "A visitor can only scare those who come after it, to its right."
+      @caption = "A visitor can only scare those who come after it, to its right."
       return
     }
 
     verb = if game.current.sketch.has(link) { "Rubbed out" } else { "Drawn" }
     game.toggle_link(link)
     @known_chart = game.chart
-    @hint = "{verb}: {words.clause(link)}. Do the same again to undo that."
+    @caption = "{verb}: {words.link_on_web(link)}. Do the same again to undo that."
   }
 
   fn click(node: Node) {
@@ -62,9 +62,9 @@ pub view Board() {
       connect(from, node)
     } else if node is :visitor(visitor) {
       @chosen = visitor
-      @hint = "Now choose what the {visitor.name} might take, or scare."
+      @caption = "Now choose what the {visitor.name} might take, or scare."
     } else {
-      @hint = "Start from a visitor, and then choose the food."
+      @caption = "Start from a visitor, and then choose the food."
     }
   }
 
@@ -123,7 +123,7 @@ pub view Board() {
       />
     }
   </div>
-  <p class="hint" role="status"><Room longest={instructions}>{@hint}</Room></p>
+  <p class="caption" role="status"><Room longest={instructions}>{@caption}</Room></p>
 }
 
 view Thread(from: Visitor, tip: Point) {

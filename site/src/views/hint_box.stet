@@ -45,7 +45,7 @@ pub view HintBox(is_ready: Bool) {
           <p>
             {words.shown_by(evidence)}
             " that "
-            <b>{words.statement(fact.link, is_there: fact.is_there)}</b>
+            <b>{words.link_in_chart(fact.link, is_there: fact.is_there)}</b>
             "."
           </p>
           <ul aria-label="Scraps left at dawn in those cages">

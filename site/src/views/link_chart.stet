@@ -70,7 +70,7 @@ view Box(link: Link) {
   <button
     class="plain box {@mark.name} from-{link.source().name}"
     class.named={help.shown_hint is some(:named(fact, _)) and fact.link == link}
-    aria-label="{words.statement(link)}: {@mark.label}"
+    aria-label="{words.link_in_chart(link)}: {@mark.label}"
     on.click={game.set_mark(link, @mark.next())}
   >
     match @mark {

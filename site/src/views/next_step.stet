@@ -6,12 +6,12 @@ import ../words
 
 const quick_press_ms = 500.0
 
-fn advice(current: Study, is_settled: Bool) -> Str {
+fn advice(current: Study, is_one_web_left: Bool) -> Str {
   match current.phase {
     :dusk if current.nights.is_empty() => "The market has closed. Who comes for the scraps? Choose who may enter each cage, or try these three as they stand."
     _ if not current.has_nights_left() =>
       "That was the last night. Finish your web, and present it."
-    _ if is_settled =>
+    _ if is_one_web_left =>
       "Your notebook now allows only one web. Can you draw it without another night?"
     :dusk => "Change the doors and the piles. A visitor alone shows what it takes, and company shows who scares it."
     _ => "Count the leftovers, and draw what they tell you in your web."

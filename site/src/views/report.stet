@@ -16,11 +16,11 @@ fn headline(errors: Int) -> Str {
 }
 
 pub view Report(presented: Study, hidden: Web) {
-  live marks = judge(presented.sketch, hidden)
-  live earned = stars(@marks.errors(), presented.nights.size, presented.is_helped)
+  live verdict = judge(presented.sketch, hidden)
+  live earned = stars(@verdict.errors(), presented.nights.size, presented.is_helped)
 
   <header>
-    <h2 id="web-title" tabindex="-1" autofocus>{headline(@marks.errors())}</h2>
+    <h2 id="web-title" tabindex="-1" autofocus>{headline(@verdict.errors())}</h2>
     <span class="stars" role="img" aria-label="{@earned} of {max_stars} stars">
       for star in 1..=max_stars {
         if star <= @earned { <span class="earned">"★"</span> } else { <span>"☆"</span> }
@@ -28,41 +28,41 @@ pub view Report(presented: Study, hidden: Web) {
     </span>
   </header>
   <p class="summary">
-    "You found {@marks.found.size} of its {hidden.links.size} links in {presented.nights.size.with_noun("night", "nights")}"
-    if @marks.mistaken.is_empty() {
+    "You found {@verdict.found.size} of its {hidden.links.size} links in {presented.nights.size.with_noun("night", "nights")}"
+    if @verdict.mistaken.is_empty() {
       "."
     } else {
-      ", and drew {@marks.mistaken.size} that it doesn't have."
+      ", and drew {@verdict.mistaken.size} that it doesn't have."
     }
   </p>
   if presented.is_helped { <p class="helped">{words.help_was_used}</p> }
-  <MarkedWeb marks={@marks}/>
-  if @marks.errors() > 0 {
+  <MarkedWeb verdict={@verdict}/>
+  if @verdict.errors() > 0 {
     <ul class="errors" tabindex="0" aria-label="Corrections">
-      for link in @marks.missed key link {
+      for link in @verdict.missed key link {
         <Correction title="Missed" link={link} hidden={hidden}/>
       }
-      for link in @marks.mistaken key link {
+      for link in @verdict.mistaken key link {
         <Correction title="Not so" link={link} hidden={hidden}/>
       }
     </ul>
   }
 }
 
-view MarkedWeb(marks: Verdict) {
+view MarkedWeb(verdict: Verdict) {
   <div class="board">
     <Links>
-      for link in marks.mistaken key link {
+      for link in verdict.mistaken key link {
         <Arrow link={link} class="mistaken" aria-description="not so"/>
       }
-      for link in marks.missed key link {
+      for link in verdict.missed key link {
         <Arrow link={link} class="missed" aria-description="missed"/>
       }
-      for link in marks.found key link { <Arrow link={link} class="found"/> }
+      for link in verdict.found key link { <Arrow link={link} class="found"/> }
     </Links>
     for i, node in web_layout.nodes key i { <Card node={node} disabled/> }
   </div>
-  if marks.errors() > 0 {
+  if verdict.errors() > 0 {
     <p class="legend" aria-hidden="true">
       <span><i></i>"found"</span>
       <span><i class="dashed"></i>"missed"</span>
@@ -73,7 +73,7 @@ view MarkedWeb(marks: Verdict) {
 
 view Correction(title: Str, link: Link, hidden: Web) {
   <li class="from-{link.source().name}">
-    <b>"{title}: {words.clause(link)}."</b>
-    <small>{words.evidence_about(link, hidden)}</small>
+    <b>"{title}: {words.link_on_web(link)}."</b>
+    <small>{words.trial_for(link, hidden)}</small>
   </li>
 }

@@ -4,7 +4,7 @@ import ./cast { Food, Visitor, subsets }
 import ./night { guests, left_over, only_doors_decide }
 import ./web { Link, Web }
 
-part proofs/evidence
+part proofs/fair_web
 
 // A cage, and the pile in it to watch.
 pub data Trial { cage: Cage, food: Food }

@@ -1,5 +1,5 @@
-// The steps by which evidence.stet's claims are proved.
-part of evidence
+// The steps by which fair_web.stet's claims are proved.
+part of fair_web
 
 spec fn stands_for(trial: Trial, cage: Cage, food: Food) -> Bool {
   trial.food == food
