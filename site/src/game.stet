@@ -2,7 +2,6 @@
 import ./rules/cage { Cage }
 import ./rules/census { count_fitting_webs }
 import ./rules/chart { Mark }
-import ./rules/history { History }
 import ./rules/notebook
 import ./rules/secret { Secret }
 import ./rules/square { Square }

@@ -3,31 +3,40 @@ import ../art/arrow { Arrow }
 import ../game
 import ../layout { Point }
 import ../rules/cast { Visitor }
+import ../rules/chart { Chart }
+import ../rules/web { Link }
 import ../saving
-import ../web_layout { Node, link_to, node_at }
+import ../web_layout { Node, link_to }
 import ../words
+import ./card_drag { card_drag }
 import ./diagram { Card, Links }
 import ./room { Room }
 
-// `pointer` is the id of the finger or mouse that began it. `tip` is none until that has left the
-// card, since until then the press may be a click.
-data Drag { pointer: Int, from: Visitor, tip: Point? = none }
+// What the player last did on the board. `chart` is as her link left it.
+type Step =
+  | nothing
+  | chose(Visitor)
+  | chose_food_first
+  | tried_impossible_link
+  | toggled(link: Link, chart: Chart)
 
-const instructions = "Drag from a visitor to a food that it takes, or to a visitor that it scares. Or click one and then the other."
+fn caption(step: Step) -> Text {
+  match step {
+    :nothing => "Drag from a visitor to a food that it takes, or to a visitor that it scares. Or click one and then the other."
+    :chose(visitor) => "Now choose what the {visitor.name} might take, or scare."
+    :chose_food_first => "Start from a visitor, and then choose the food."
+    :tried_impossible_link => "A visitor can only scare those who come after it, to its right."
+    :toggled(link, chart) => {
+      verb = if chart.sketch.has(link) { "Drawn" } else { "Rubbed out" }
+      "{verb}: {words.link_on_web(link)}. Do the same again to undo that."
+    }
+  }
+}
 
 pub view Board() {
-  var chosen: Visitor? = none
-  var drag: Drag? = none
-  var is_press_spent = false
-  var caption: Text = instructions
-
-  // The chart as the board last left it or found it, which tells its own changes from the rest.
-  var known_chart = game.chart
-
-  fn let_go() {
-    if @drag is not none { @is_press_spent = true }
-    (@chosen, @drag, @caption) = (none, none, instructions)
-  }
+  var step = Step.nothing
+  live drag = card_drag(on.drop: connect(value.0, value.1), on.give_up: let_go())
+  live chosen: Visitor? = if @step is :chose(visitor) { visitor } else { none }
 
   task forget_old_study {
     restart on saving.replacements
@@ -35,95 +44,65 @@ pub view Board() {
     let_go()
   }
 
+  // The board lets go at any change to the chart but its own.
   task follow_chart {
     restart on game.chart
 
-    if game.chart != @known_chart { let_go() }
-    @known_chart = game.chart
+    is_own = @step is :toggled(_, chart) and chart == game.chart
+    if not is_own { let_go() }
+  }
+
+  fn let_go() {
+    @drag.call_off()
+    @step = :nothing
   }
 
   fn connect(from: Visitor, target: Node) {
     let_go()
     link = link_to(from, target)
-    if target == :visitor(from) { return }
-    if not link.is_possible() {
-      @caption = "A visitor can only scare those who come after it, to its right."
-      return
+    if link.is_possible() {
+      game.toggle_link(link)
+      @step = :toggled(link, game.chart)
+    } else if target != :visitor(from) {
+      @step = :tried_impossible_link
     }
-
-    verb = if game.current.sketch.has(link) { "Rubbed out" } else { "Drawn" }
-    game.toggle_link(link)
-    @known_chart = game.chart
-    @caption = "{verb}: {words.link_on_web(link)}. Do the same again to undo that."
   }
 
   fn click(node: Node) {
     if @chosen is some(from) {
       connect(from, node)
-    } else if node is :visitor(visitor) {
-      @chosen = visitor
-      @caption = "Now choose what the {visitor.name} might take, or scare."
     } else {
-      @caption = "Start from a visitor, and then choose the food."
-    }
-  }
-
-  fn press(node: Node, event: PointerEvent) {
-    // A second finger means a pinch or a slip, and neither should draw.
-    if @drag is some(held) and held.pointer != event.id { return let_go() }
-    @is_press_spent = false
-    if node is :visitor(from) and event.button == 0 { @drag = Drag { pointer: event.id, from } }
-  }
-
-  fn follow(event: PointerEvent) {
-    held = @drag else return
-    if held.pointer != event.id { return }
-    tip = Point {
-      x: event.x * web_layout.width / event.width,
-      y: event.y * web_layout.height / event.height,
-    }
-
-    if held.tip is not none or node_at(tip) != some(:visitor(held.from)) {
-      @drag = Drag { ..held, tip }
-    }
-  }
-
-  fn drop(event: PointerEvent) {
-    held = @drag else return
-    if held.pointer != event.id { return }
-    match held.tip {
-      none => @drag = none
-      some(tip) => if node_at(tip) is some(target) { connect(held.from, target) } else { let_go() }
+      @step = if node is :visitor(visitor) { :chose(visitor) } else { :chose_food_first }
     }
   }
 
   <div
     class="board"
-    on.pointermove={follow(event)}
-    on.pointerup={drop(event)}
+    on.pointermove={@drag.follow(event)}
+    on.pointerup={@drag.release(event)}
     on.pointercancel={let_go()}
     on.keydown.escape={let_go()}
   >
     <Links>
       for link in game.current.sketch.links key link { <Arrow link={link}/> }
-      if @drag is some(held) and held.tip is some(tip) { <Thread from={held.from} tip={tip}/> }
+      if @drag.held is some(held) and held.tip is some(tip) { <Thread from={held.from} tip={tip}/> }
     </Links>
     for i, node in web_layout.nodes key i {
       <Card
         node={node}
         aria-pressed={node is :visitor(visitor) and @chosen == visitor}
         class.target={
-          (@drag?.from else @chosen) is some(from) and link_to(from, node).is_possible()
+          (@drag.held?.from else @chosen) is some(from) and link_to(from, node).is_possible()
         }
-        on.pointerdown={press(node, event)}
+        on.pointerdown={@drag.press(node, event)}
+        // Stet has an element with both of these handlers hold on to the pointer. So the drag's
+        // events still come up to the board, even once it has left the board's edges.
         on.pointermove={}
-        // A drag with a mouse ends in a click on the card where it began, even if it was called
-        // off.
-        on.click={if not @is_press_spent or event.click_count == 0 { click(node) }}
+        on.click={if not @drag.is_leftover_click(event) { click(node) }}
       />
     }
   </div>
-  <p class="caption" role="status"><Room longest={instructions}>{@caption}</Room></p>
+  <p class="caption" role="status"><Room longest={caption(:nothing)}>{caption(@step)}</Room></p>
 }
 
 view Thread(from: Visitor, tip: Point) {
