@@ -9,6 +9,9 @@
   --night: #16162b;
   --paper: #fbf4e2;
   --ink: #3a2d2a;
+  --gold: #ffd978;
+  --pale-gold: #ffedb8;
+  --big-button-size: 2.7rem;
   --bar-height: 3.6rem;
   --strip-room: 6rem;
   background: var(--night);
@@ -20,11 +23,11 @@ body { background: none; }
 
 /* The bar stays at the top of the window, so that "Undo" is in reach wherever a slip is made. */
 .page > header, .tools { position: sticky; top: 0; z-index: 3; display: flex; align-items: center; gap: 0.5rem; min-height: var(--bar-height); background: var(--night); }
-.tools button { height: 2.7rem; }
+.tools button { height: var(--big-button-size); }
 .page > header hgroup { display: flex; flex: 1; flex-wrap: wrap; align-items: baseline; gap: 0 1rem; }
 .page > header p { margin: 0; color: #b9b4d6; }
 h1, h2 { font-family: var(--font-heading); letter-spacing: 0; }
-h1 { color: #ffedb8; font-size: 1.8rem; white-space: nowrap; }
+h1 { color: var(--pale-gold); font-size: 1.8rem; white-space: nowrap; }
 
 main { display: grid; grid-template-columns: minmax(0, 1fr) 26rem; gap: 1.25rem; align-items: start; grid-template-rows: auto 1fr; }
 
@@ -70,7 +73,7 @@ main * { scroll-margin-block: calc(var(--bar-height) + 0.5rem) 0.5rem; }
 
 .strip p { flex: 1 1 16rem; margin: 0; }
 
-button.lamp { height: 2.7rem; padding: 0 1.2rem; border: 0; background: #ffd978; color: var(--ink); font-weight: 700; }
+button.lamp { height: var(--big-button-size); padding: 0 1.2rem; border: 0; background: var(--gold); color: var(--ink); font-weight: 700; }
 button.lamp:hover { background: #ffe7a6; }
 
 .sheet {
@@ -92,6 +95,8 @@ dialog { width: 34rem; background: var(--paper); color: var(--ink); }
 
 /* Messages come under the bar, clear of the night's button. */
 .toasts { --toasts-inset: var(--bar-height) 1rem auto auto; }
+
+/* Undo's message has an empty button, which is only there so that undoing.stet can take it down. */
 .toast button:empty { display: none; }
 
 .from-sweeper { --visitor: #25805f; }

@@ -1,6 +1,6 @@
 .cage-picture { display: block; width: 100%; }
 .doorway { fill: #33293a; stroke: #7d5537; stroke-width: 2; transition: fill 0.25s; }
-.open .doorway { fill: #ffedb8; }
+.open .doorway { fill: var(--pale-gold); }
 .plaque { fill: #fffdf6; stroke: var(--visitor); stroke-width: 2; }
 
 .grate {

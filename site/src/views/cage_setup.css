@@ -17,7 +17,7 @@
 
 .doors [aria-pressed="true"] {
   border: 1.5px solid #d8a742;
-  background: #ffedb8;
+  background: var(--pale-gold);
   color: var(--ink);
   text-decoration: none;
 }
@@ -38,7 +38,7 @@
   line-height: 1;
 }
 
-.pile button:hover:enabled { background: #ffd978; }
+.pile button:hover:enabled { background: var(--gold); }
 .pile button:disabled { opacity: 0.35; }
 small { text-align: center; font-size: 0.75rem; }
 

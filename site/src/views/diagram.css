@@ -23,8 +23,8 @@ text { fill: var(--muted-foreground); font: italic 14px var(--font-heading); }
 
 .dish { gap: 1.2cqw; }
 .face small { color: var(--muted-foreground); font-size: 2.9cqw; }
-.node:hover:enabled .face, [aria-pressed="true"] .face { background: #ffedb8; }
-.target .face { box-shadow: 0 0 0 3px #ffd978; }
+.node:hover:enabled .face, [aria-pressed="true"] .face { background: var(--pale-gold); }
+.target .face { box-shadow: 0 0 0 3px var(--gold); }
 
 /* Forced colors drop shadows. */
 @media (forced-colors: active) {

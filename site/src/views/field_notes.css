@@ -19,7 +19,7 @@ h2 small { color: var(--muted-foreground); font-size: 0.9rem; font-style: italic
 .note small { color: #b0391a; font-size: inherit; }
 .fit { display: inline-flex; align-items: center; gap: 0.25rem; }
 
-.surprise { padding: 0.45rem 0.7rem; border-radius: 8px; background: #ffedb8; font-size: 0.9rem; }
+.surprise { padding: 0.45rem 0.7rem; border-radius: 8px; background: var(--pale-gold); font-size: 0.9rem; }
 
 /* The table is squeezed to fit a phone, since its rows are only useful when they line up. */
 @container (width < 44rem) {

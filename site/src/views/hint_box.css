@@ -1,6 +1,6 @@
 .hints { container-type: inline-size; padding-top: 0.7rem; border-top: 1px solid #e6d9ba; }
 .ask { display: flex; align-items: center; gap: 0.7rem; }
-.ask button { flex: none; height: 2.7rem; }
+.ask button { flex: none; height: var(--big-button-size); }
 small { color: var(--muted-foreground); font-size: 0.8rem; }
 
 p { margin: 0; padding: 0.5rem 0 0.2rem; font-size: 0.9rem; line-height: 1.3rem; }

@@ -9,7 +9,7 @@ ul { display: grid; gap: 0.4rem; padding-left: 1.1rem; }
   margin: 0;
   padding: 0.6rem 0.3rem;
   border-radius: 10px;
-  background: #ffedb8;
+  background: var(--pale-gold);
   font-size: 0.8rem;
   --portrait-size: 2.8rem;
 }

@@ -33,7 +33,7 @@ h3 { margin: 0; color: var(--muted-foreground); font: italic 0.9rem var(--font-h
 .box:hover { border-color: var(--ink); }
 .drawn { border-color: var(--visitor); background: var(--visitor); color: #fff; }
 .crossed { background: #efe3c6; color: var(--ink); }
-.named { border-color: var(--ink); box-shadow: inset 0 0 0 4px #ffd978; }
+.named { border-color: var(--ink); box-shadow: inset 0 0 0 4px var(--gold); }
 
 /* Forced colors drop shadows. */
 @media (forced-colors: active) {

@@ -10,7 +10,7 @@ p { margin: 0; }
 
 .legend { display: flex; justify-content: center; gap: 1.2rem; color: var(--muted-foreground); font-size: 0.8rem; }
 .legend i { display: inline-block; width: 1.7rem; margin-right: 0.35rem; border-top: 3px solid var(--ink); vertical-align: middle; }
-.legend .dashed { border-top-style: dashed; background: #ffd978; box-shadow: 0 0 0 3px #ffd978; }
+.legend .dashed { border-top-style: dashed; background: var(--gold); box-shadow: 0 0 0 3px var(--gold); }
 .legend .dotted { border-top: 3px dotted #8d857b; }
 
 .errors { display: grid; gap: 0.5rem; max-height: 13rem; margin: 0; padding: 0; overflow-y: auto; }

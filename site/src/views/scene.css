@@ -15,7 +15,7 @@
   --horizon: #ffa768;
   --ground: #6c5b72;
   --lighting: brightness(0.72) saturate(1.05);
-  --lamp: #ffd978;
+  --lamp: var(--gold);
   --starlight: 0.55;
   --sun-depth: 130px;
 }

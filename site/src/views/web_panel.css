@@ -4,4 +4,4 @@
 dt { color: var(--muted-foreground); font-size: 0.8rem; }
 dd { margin: 0; font: 700 1.6rem var(--font-heading); }
 footer { display: flex; gap: 0.5rem; }
-footer button { flex: 1; height: 2.7rem; }
+footer button { flex: 1; height: var(--big-button-size); }
