@@ -1,8 +1,9 @@
 .cage-card { position: relative; gap: 0.25rem; align-content: space-between; font-size: 0.8rem; }
-.log { margin: 0; padding: 0; line-height: 0.75rem; --portrait-size: 1.5rem; --morsel-size: 1rem; }
 
-/* A row has room for two lines, so that what the web makes it say can't move the chart. */
-li { display: flex; align-items: center; gap: 0.35rem; height: var(--portrait-size); margin: 0; }
+/* A row is as tall as its portrait, and has room for two lines. */
+.log { --row-height: 1.5rem; --portrait-size: var(--row-height); --morsel-size: 1rem; }
+ol { margin: 0; padding: 0; line-height: calc(var(--row-height) / 2); }
+li { display: flex; align-items: center; gap: 0.35rem; margin: 0; }
 li b { display: inline-flex; align-items: center; gap: 1px; }
 .waiting { opacity: 0.35; }
 

@@ -9,7 +9,11 @@ import ../rules/cast { Food }
 import ../rules/notebook { Entry }
 import ../rules/story { Bite }
 import ../words
-import ./room { Room }
+import ./room { Room, RoomForRows }
+
+// A cage has at most 24 scraps, so only two of the three parts can have two digits. Which digits
+// doesn't matter, since the tally's are all as wide as each other.
+const longest_tally = "10 eaten + 10 swept + 4 left = 24"
 
 pub view CageReplay(entry: Entry) {
   live frame = frame_at(playback.played_web, entry.cage, playback.clock)
@@ -20,21 +24,23 @@ pub view CageReplay(entry: Entry) {
     <Stage frame={@frame}/>
   </CageFrame>
   <div class="cage-card light">
-    <ol class="log">
-      for actor in @frame.actors {
-        <li class.waiting={not actor.has_arrived}>
-          <Portrait visitor={actor.visitor}/>
-          <span class="sr-only">"{actor.visitor.label}: "</span>
-          if actor.has_arrived {
-            <Doings actor={actor} taken={@frame.taken_by(actor.visitor)}/>
-          } else {
-            "due at {actor.visitor.hour}"
-          }
-        </li>
-      }
-    </ol>
+    <RoomForRows rows={@frame.actors.size} class="log">
+      <ol>
+        for actor in @frame.actors {
+          <li class.waiting={not actor.has_arrived}>
+            <Portrait visitor={actor.visitor}/>
+            <span class="sr-only">"{actor.visitor.label}: "</span>
+            if actor.has_arrived {
+              <Doings actor={actor} taken={@frame.taken_by(actor.visitor)}/>
+            } else {
+              "due at {actor.visitor.hour}"
+            }
+          </li>
+        }
+      </ol>
+    </RoomForRows>
     <p class="tally">
-      <Room longest="10 eaten + 10 swept + 4 left = 24">
+      <Room longest={longest_tally}>
         "{@tally.eaten} eaten + {@tally.swept} swept + {@tally.left} left = {entry.cage.scraps()}"
       </Room>
     </p>

@@ -7,20 +7,23 @@ import ../rules/cast { Food }
 import ../rules/notebook { Entry }
 import ../words
 import ./guest_list { GuestList }
+import ./room { RoomForRows }
+
+// An answer's sentence takes up to this many rows on a phone. Each of its cages takes one more.
+const sentence_rows = 3
 
 fn nothing_to_name(open_links: Int) -> Text {
   "There's nothing to name: your chart has all that the notebook settles. {open_links.with_noun("link is", "links are")} open."
 }
 
 pub view HintBox(is_ready: Bool) {
-  // An answer's room is kept when it goes. Otherwise the page would shrink at the first press on
-  // the chart, and the second would land on another link.
-  var lines = 0
+  // A mark makes the answer go, so the room of the tallest one so far is kept.
+  var rows = 0
 
   fn ask() {
     help.ask_for_hint()
     cages = if help.shown_hint is some(:named(_, evidence)) { evidence.size } else { 0 }
-    @lines = max(@lines, 3 + cages)
+    @rows = max(@rows, sentence_rows + cages)
     Window.scroll_into_view("hints")
   }
 
@@ -37,7 +40,7 @@ pub view HintBox(is_ready: Bool) {
         }
       </small>
     </div>
-    <div class="answer" role="status" style.min-height="{1.6 * F64(@lines)}rem">
+    <RoomForRows rows={@rows} class="answer" role="status">
       match help.shown_hint {
         none => {}
         some(:nothing(open_links)) => <p>{nothing_to_name(open_links)}</p>
@@ -53,7 +56,7 @@ pub view HintBox(is_ready: Bool) {
           </ul>
         }
       }
-    </div>
+    </RoomForRows>
   </div>
 }
 
