@@ -220,8 +220,8 @@ The program is in site/src.
   controls. To keep rule 8, nothing may change its size with a mark. So words that follow the marks
   go in a `Room`, and lists go in a `RoomForRows`.
 - `page_tests/` has a file for each subject. They start from the studies in `studies.tests`, and share
-  the steps in `helpers.tests`. The scripts in site/test check what a page test can't see, which is
-  real time and colors.
+  the steps in `helpers.tests`. `app.tests` tries the page as a whole, and the scripts in site/test
+  check what a page test can't see, which is real time and colors.
 
 The page uses Stet's look, icons, dialog, toasts, shortcuts and data table. It leaves out tabs, since
 a replay's night and version are two settings of one picture, and tooltips, since each message has a

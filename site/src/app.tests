@@ -1,6 +1,6 @@
-// What has to hold of the page as a whole, at every stage of a study.
+// What has to hold of the page as a whole. The tests of its parts are in page_tests.
 import test_tabs { css, open_tab }
-import ./helpers { draw, pass_night, present }
+import ./page_tests/helpers { draw, pass_night, present }
 
 with test_tabs
 
