@@ -155,8 +155,9 @@ doesn't hang or crash.
 - **A suggested night leaves fewer webs,** and one is offered just when more than one web is left.
   The cages are checked for this on every call. That they never fail the check is only tested.
   (`suggestion.stet`)
-- **Until the web is presented, only its counts get out (rule 5).** Two hidden webs that gave the same
-  counts tell the page the same, and the compiler lets it reach the web in no other way.
+- **Until the web is presented, only its counts get out.** Two hidden webs that gave the same counts
+  tell the page the same, and the compiler lets it reach the web in no other way. That the page works
+  out help from the notebook and the chart alone (rule 5) is only tested.
   (`secret.stet`, package.stet)
 - **A study has at most five nights.** No move can change a past night, change the cages except at
   dusk, give back help, or change anything after presenting. Setting a cage, a door, a pile or a mark
